@@ -1,0 +1,59 @@
+// The orders that the king can give, and what comes of each.
+import ./coinage { Grains }
+import ./realm { Realm }
+
+// An order names an issue by its year. An amount that's left out means as much as possible.
+pub type Order = mint(grains: Grains, coins: Size?) | melt(year: Size, coins: Size?) | melt_all
+
+pub type Deed = minted(coins: Size, grains: Grains) | melted(coins: Size, grains: Size)
+
+pub type Refusal =
+  | no_such_issue
+  | dies_already_cut(grains: Grains)
+  | too_little_bullion(enough_for: Size)
+  | too_few_coins(held: Size)
+
+pub fn obey(edit realm: Realm, order: Order) -> Deed {
+  claim if fails { identical(realm, old realm) }
+
+  match order {
+    :mint(grains, coins) => mint(edit realm, grains, coins)
+    :melt(year, coins) => melt(edit realm, year, coins)
+    :melt_all => melt_all(edit realm)
+  }
+}
+
+// The year's first order to mint fixes the silver in all of that year's pennies.
+fn mint(edit realm: Realm, grains: Grains, wanted: Size?) -> Deed {
+  existing = realm.issue_of(realm.year)
+  if existing is some(id) and realm.coinage.issues[id].grains != grains {
+    fail Refusal.dies_already_cut(realm.coinage.issues[id].grains)
+  }
+
+  enough_for = realm.coinage.bullion / grains
+  coins = wanted else enough_for
+  if coins > enough_for { fail Refusal.too_little_bullion(enough_for) }
+
+  id = existing else realm.coinage.cut_dies(realm.year, grains)
+  realm.coinage.strike(id, coins)
+  :minted(coins, grains)
+}
+
+fn melt(edit realm: Realm, year: Size, wanted: Size?) -> Deed {
+  id = realm.issue_of(year) else fail Refusal.no_such_issue
+  held = realm.coinage.issues[id].at(:treasury)
+  coins = wanted else held
+  if coins > held or held == 0 { fail Refusal.too_few_coins(held) }
+
+  realm.coinage.melt(id, coins)
+  :melted(coins, coins * realm.coinage.issues[id].grains)
+}
+
+fn melt_all(edit realm: Realm) -> Deed {
+  held = realm.coinage.issues.map(issue => issue.at(:treasury))
+  if held.sum() == 0 { fail Refusal.too_few_coins(0) }
+
+  grains = realm.coinage.silver_at(:treasury)
+  for id, coins in held { realm.coinage.melt(id, coins) }
+  :melted(held.sum(), grains)
+}
