@@ -1,0 +1,56 @@
+// Reads a line that the player typed.
+import ./coinage { Grains }
+import ./crown { Order }
+
+pub type Command = order(Order) | look | help | quit
+
+pub table Mistake | advice: Str {
+  unknown         | "The clerk doesn't know that order. Type help for those he does."
+  grains          | "A penny holds from 1 to 24 grains of silver, as in: mint 20"
+  issue           | "Name an issue as the account does, such as old or y3."
+  amount          | "An amount is a whole number, such as 250."
+}
+
+pub const help_text = """
+  mint GRAINS [COINS]    strike bullion into pennies of 1 to 24 grains of silver
+  melt ISSUE [COINS]     melt the treasury's coins of one issue, such as old or y3
+  melt all               melt the whole treasury down
+  look                   see how things stand
+  quit                   abdicate
+  Leave out an amount in brackets to do as much as you can.
+  """
+
+// Commas are ignored, since the game prints its own numbers with them.
+fn parse_amount(word: Str) -> Size {
+  number = word.replace(",", "").parse_digits(10) else fail Mistake.amount
+  Size.of(number) else fail Mistake.amount
+}
+
+fn parse_grains(word: Str) -> Grains {
+  number = word.parse_digits(10) else fail Mistake.grains
+  Grains.of(number) else fail Mistake.grains
+}
+
+// Returns the year of the issue that's named.
+fn parse_issue(word: Str) -> Size {
+  if word == "old" { return 0 }
+  year = word.trim_prefix("y").parse_digits(10) else fail Mistake.issue
+  Size.of(year) else fail Mistake.issue
+}
+
+pub fn parse(line: Str) -> Command {
+  lower = line.lower_ascii()
+  match lower.words().list() {
+    ["mint"] => fail Mistake.grains
+    ["mint", grains] => :order(:mint(parse_grains(grains), none))
+    ["mint", grains, coins] => :order(:mint(parse_grains(grains), parse_amount(coins)))
+    ["melt"] => fail Mistake.issue
+    ["melt", "all"] => :order(:melt_all)
+    ["melt", issue] => :order(:melt(parse_issue(issue), none))
+    ["melt", issue, coins] => :order(:melt(parse_issue(issue), parse_amount(coins)))
+    ["look"] => :look
+    ["help"] | ["?"] => :help
+    ["quit"] => :quit
+    else => fail Mistake.unknown
+  }
+}

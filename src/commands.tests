@@ -1,0 +1,14 @@
+test "orders are read in any case, with any spacing" {
+  expect parse("mint 18") == :order(:mint(18, none))
+  expect parse("  MINT   1\t1,200 ") == :order(:mint(1, 1200))
+  expect parse("melt all") == :order(:melt_all)
+  expect parse("melt old 5") == :order(:melt(0, 5))
+  expect parse(each("melt y3", "melt 3")) == :order(:melt(3, none))
+}
+
+test "a mistake is named" {
+  expect parse(each("mint", "mint 0", "mint 25", "mint -3", "mint 18.5")) fails :grains
+  expect parse(each("mint 18 -1", "mint 18 ,", "melt old 99999999999999999999")) fails :amount
+  expect parse(each("melt", "melt y", "melt crown")) fails :issue
+  expect parse(each("dance", "mint 18 1 1", "quit now")) fails :unknown
+}

@@ -1,0 +1,34 @@
+// These tests play the real program on a simulated machine.
+import server/scenarios { run_command }
+
+// Returns what a game prints when these lines are typed.
+fn play(input: Str) -> Text {
+  var output = ""
+  scenarios.run(main, autostart: false, () => {
+    run = run_command("", input: input)
+    expect run.exit_code == 0 and run.stderr == ""
+    output = run.stdout
+  })
+
+  output
+}
+
+test "each order is answered with what the crown has left" with scenarios {
+  expect play("melt all\nmint 18\n").contains("""
+    You melt 900 pennies down to 21,600 grains.
+      (Treasury 0d, bullion 31,200 grains.)
+    The mint strikes 1,733 pennies of 18 grains.
+      (Treasury 1,733d, bullion 6 grains.)
+    """)
+}
+
+test "mistakes and refusals are explained, and change nothing" with scenarios {
+  output = play("mint 30\n\nmelt old 901\nlook\n")
+  expect output.contains("A penny holds from 1 to 24 grains")
+  expect output.contains("The treasury has only 900 pennies of that issue.")
+  expect output.count(court.situation(Realm.new())) == 2
+}
+
+test "nothing is obeyed after quit" with scenarios {
+  expect not play("quit\nmelt all\n").contains("You melt")
+}

@@ -1,0 +1,18 @@
+// How the game writes sums, names and paragraphs.
+import unicode/wrapping
+
+pub fn money(halfpence: Int) -> Text {
+  "{(halfpence / 2).with_commas()}{if halfpence % 2 == 1 { ".5" } else { "" }}d"
+}
+
+pub fn pennies(coins: Int) -> Text { coins.with_noun("penny", "pennies") }
+
+pub fn issue_name(year: Size) -> Text {
+  if year == 0 { "old" } else { "y{year}" }
+}
+
+pub fn paragraph(text: Str) -> Text {
+  wrapping.at_spaces(text, 78.0, word => F64(word.char_count())).join("\n")
+}
+
+expect money(2401) == "1,200.5d" and money(0) == "0d"
