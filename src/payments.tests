@@ -1,0 +1,47 @@
+const purse: Place = :purse(:farmers)
+
+// The farmers hold 100 coins of each standard.
+fn farmers_with(standards: [coinage.Grains]) -> Coinage {
+  var money = Coinage.new()
+  for year, grains in standards {
+    money.import_bars(100 * grains)
+    id = money.cut_dies(year, grains)
+    money.strike(id, 100)
+    money.move(id, 100, :treasury, purse, :trade)
+  }
+
+  money
+}
+
+fn counts(money: Coinage, place: Place) -> List<Int> { money.issues.map(issue => issue.at(place)) }
+
+test "people who are mistaken spend their good coins first" {
+  var money = farmers_with([24, 12])
+  expect pay(edit money, [150, 200], purse, :treasury, 240, :tax) == 0
+  expect counts(money, :treasury) == [100, 20]
+}
+
+test "a good coin that's cried up far enough becomes the one to spend" {
+  var money = farmers_with([24, 18])
+  money.proclaim(0, 3)
+  expect pay(edit money, [240, 180], purse, :treasury, 30, :tax) == 0
+  expect counts(money, :treasury) == [10, 0]
+}
+
+test "what can't be paid is reported" {
+  var money = farmers_with([24, 12])
+  expect pay(edit money, [240, 120], purse, :treasury, 450, :tax) == 50
+  expect counts(money, purse) == [0, 0]
+}
+
+test "what's really in the coins has no say in which are spent" (
+  issues: [(coinage.Grains, coinage.Grains, Belief); 4],
+  due: u16,
+) {
+  var one = farmers_with(issues.map(issue => issue.0))
+  var other = farmers_with(issues.map(issue => issue.1))
+  beliefs = issues.map(issue => issue.2)
+  _ = pay(edit one, beliefs, purse, :treasury, due % 900, :tax)
+  _ = pay(edit other, beliefs, purse, :treasury, due % 900, :tax)
+  expect counts(one, purse) == counts(other, purse)
+}
