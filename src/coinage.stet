@@ -111,6 +111,15 @@ pub fn Coinage.proclaim(edit self, id: Size, face: Face) {
   @issues[id].face = face
 }
 
+pub fn Coinage.clear_journal(edit self) { @journal.clear() }
+
+// The coins of an issue that the journal shows being paid into a place in trade.
+pub fn Coinage.received(self, id: Size, place: Place) -> Int {
+  @journal
+    .filter(entry => entry.issue == id and entry.step is :moved(_, to, :trade) and to == place)
+    .sum(entry => entry.coins)
+}
+
 // The proclaimed value of the coins in a place, in halfpence.
 pub fn Coinage.value_at(self, place: Place) -> Int {
   @issues.sum(issue => issue.at(place) * issue.face)

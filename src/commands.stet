@@ -2,7 +2,7 @@
 import ./coinage { Grains }
 import ./crown { Order }
 
-pub type Command = order(Order) | look | help | quit
+pub type Command = order(Order) | next | look | help | quit
 
 pub table Mistake | advice: Str {
   unknown         | "The clerk doesn't know that order. Type help for those he does."
@@ -15,6 +15,7 @@ pub const help_text = """
   mint GRAINS [COINS]    strike bullion into pennies of 1 to 24 grains of silver
   melt ISSUE [COINS]     melt the treasury's coins of one issue, such as old or y3
   melt all               melt the whole treasury down
+  next                   end the year
   look                   see how things stand
   quit                   abdicate
   Leave out an amount in brackets to do as much as you can.
@@ -48,6 +49,7 @@ pub fn parse(line: Str) -> Command {
     ["melt", "all"] => :order(:melt_all)
     ["melt", issue] => :order(:melt(parse_issue(issue), none))
     ["melt", issue, coins] => :order(:melt(parse_issue(issue), parse_amount(coins)))
+    ["next"] => :next
     ["look"] => :look
     ["help"] | ["?"] => :help
     ["quit"] => :quit

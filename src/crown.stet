@@ -34,7 +34,7 @@ fn mint(edit realm: Realm, grains: Grains, wanted: Size?) -> Deed {
   coins = wanted else enough_for
   if coins > enough_for { fail Refusal.too_little_bullion(enough_for) }
 
-  id = existing else realm.coinage.cut_dies(realm.year, grains)
+  id = existing else realm.open_issue(grains)
   realm.coinage.strike(id, coins)
   :minted(coins, grains)
 }

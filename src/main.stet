@@ -6,6 +6,7 @@ import ./commands
 import ./court
 import ./crown
 import ./realm { Realm }
+import ./year
 
 // Rule a small kingdom through its mint. Type help in the game for your orders.
 data Options {}
@@ -27,6 +28,10 @@ fn answer(edit realm: Realm, line: Str) -> Bool {
       }
 
       Console.print(court.confirm(deed, realm))
+    }
+    :next => {
+      year.pass(edit realm)
+      Console.print(court.situation(realm))
     }
     :look => Console.print(court.situation(realm))
     :help => Console.print(commands.help_text)

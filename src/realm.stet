@@ -1,7 +1,12 @@
 // The state of a reign.
-import ./coinage { Coinage, full_weight }
+import ./coinage { Coinage, Grains, full_weight }
+import ./estates { Estate }
+import ./opinion { Belief, Price }
 
-pub data Realm { year: Size, coinage: Coinage }
+// One estate's state of mind. It has a belief for each issue, in the coinage's order.
+pub data Folk { beliefs: List<Belief>, price: Price = 100 }
+
+pub data Realm { year: Size, coinage: Coinage, people: [Folk; 3] }
 
 // The realm on the day of the coronation, when every penny is honest.
 pub fn Realm.new() -> Realm {
@@ -13,10 +18,38 @@ pub fn Realm.new() -> Realm {
   money.move(id, 2500, :treasury, :purse(:merchants), :trade)
   money.move(id, 400, :treasury, :purse(:soldiers), :trade)
   money.move(id, 1000, :treasury, :abroad, :trade)
-  Realm { year: 1, coinage: money }
+  money.clear_journal()
+
+  trusting = Folk { beliefs: [opinion.truth(full_weight)] }
+  Realm { year: 1, coinage: money, people: [trusting, trusting, trusting] }
 }
+
+pub fn Realm.folk(self, estate: Estate) -> edit Folk { @people[Int(estate)] }
 
 // Returns the position of the issue that was struck in this year of the reign.
 pub fn Realm.issue_of(self, year: Size) -> Size? {
   try @coinage.issues.find_where(issue => issue.year == year)
+}
+
+// Starts this year's issue, of which everyone forms a first impression, and returns its position.
+pub fn Realm.open_issue(edit self, grains: Grains) -> Size {
+  for estate in Estate.all {
+    impression = opinion.first_impression(estate, @usual_penny(estate), grains)
+    @folk(estate).beliefs.push(impression)
+  }
+
+  @coinage.cut_dies(@year, grains)
+}
+
+// What an estate believes is in the average coin in its purse. With an empty purse, it remembers
+// the old penny.
+fn Realm.usual_penny(self, estate: Estate) -> Belief {
+  var coins = 0, silver = 0
+  for id, belief in @folk(estate).beliefs {
+    held = @coinage.issues[id].at(:purse(estate))
+    coins += held
+    silver += held * belief
+  }
+
+  if coins == 0 { opinion.truth(full_weight) } else { silver / coins }
 }

@@ -1,0 +1,76 @@
+// The people's year: they trade, find out what's in their coins, pay taxes and set their prices.
+import ./coinage { Place, Purpose }
+import ./estates { Estate }
+import ./opinion { Worth }
+import ./payments
+import ./realm { Realm }
+
+// A year's purchases, in the order that they happen. `pence` is what the buyer needs, at the
+// coronation's prices. A buyer with a fat purse spends `percent` of it instead.
+table Trade | buyer: Estate | seller: Estate | pence: Size | percent: Size {
+  bread     | :soldiers     | :farmers       | 550         | 42
+  ale       | :soldiers     | :merchants     | 250         | 36
+  wool      | :merchants    | :farmers       | 900         | 30
+  wares     | :farmers      | :merchants     | 800         | 25
+}
+
+// Has an estate pay out of its purse, and returns what's left unpaid.
+fn spend(edit realm: Realm, payer: Estate, to: Place, due: Size, purpose: Purpose) -> Size {
+  payments.pay(edit realm.coinage, realm.folk(payer).beliefs, :purse(payer), to, due, purpose)
+}
+
+pub fn trade(edit realm: Realm) {
+  for purchase in Trade.all {
+    need = opinion.cost(purchase.pence, realm.folk(purchase.seller).price)
+    spare = realm.coinage.value_at(:purse(purchase.buyer)) * purchase.percent / 100
+    _ = spend(edit realm, purchase.buyer, :purse(purchase.seller), max(need, spare), :trade)
+  }
+}
+
+// People only learn about coins that they hold, or that passed through their hands this year.
+pub fn discover(edit realm: Realm) {
+  for estate in Estate.all {
+    for id, issue in realm.coinage.issues {
+      held = issue.at(:purse(estate)) + issue.at(:hoard(estate))
+      if held == 0 and realm.coinage.received(id, :purse(estate)) == 0 { continue }
+      edit belief = realm.people[Int(estate)].beliefs[id]
+      belief = opinion.learn(belief, issue.grains, estate.shrewdness)
+    }
+  }
+}
+
+// Custom fixes the farmers' rent and the soldiers' poll tax in pence, however little a penny comes
+// to buy. Only the merchants' duty rises with prices.
+fn tax_due(realm: Realm, estate: Estate) -> Size {
+  match estate {
+    :farmers => opinion.cost(600, 100)
+    :merchants => opinion.cost(400, realm.folk(:merchants).price)
+    :soldiers => opinion.cost(50, 100)
+  }
+}
+
+pub fn collect_taxes(edit realm: Realm) {
+  for estate in Estate.all {
+    _ = spend(edit realm, estate, :treasury, tax_due(realm, estate), :tax)
+  }
+}
+
+// What an estate believes of the coins that it was paid this year, or none if it was paid nothing.
+fn takings(realm: Realm, estate: Estate) -> Worth? {
+  var value = 0, weighted = 0
+  for id, issue in realm.coinage.issues {
+    paid = realm.coinage.received(id, :purse(estate)) * issue.face
+    value += paid
+    weighted += paid * opinion.worth(realm.folk(estate).beliefs[id], issue.face)
+  }
+
+  if value == 0 { none } else { weighted / value }
+}
+
+pub fn set_prices(edit realm: Realm) {
+  for estate in Estate.all {
+    worth = takings(realm, estate) else continue
+    edit folk = realm.folk(estate)
+    folk.price = opinion.reprice(folk.price, worth)
+  }
+}

@@ -1,0 +1,12 @@
+// Ends one year and begins the next.
+import ./market
+import ./realm { Realm }
+
+pub fn pass(edit realm: Realm) {
+  market.trade(edit realm)
+  market.discover(edit realm)
+  market.collect_taxes(edit realm)
+  market.set_prices(edit realm)
+  realm.coinage.clear_journal()
+  realm.year += 1
+}
