@@ -1,5 +1,5 @@
 // The people's year: they trade, find out what's in their coins, pay taxes and set their prices.
-import ./coinage { Place, Purpose }
+import ./coinage { Place, Purpose, full_weight, penny }
 import ./estates { Estate }
 import ./opinion { Worth }
 import ./payments
@@ -14,9 +14,12 @@ table Trade | buyer: Estate | seller: Estate | pence: Size | percent: Size {
   wares     | :farmers      | :merchants     | 800         | 25
 }
 
-// Has an estate pay out of its purse, and returns what's left unpaid.
+// Has an estate pay out of its purse, digging up only as much as it must. Returns what's unpaid.
 fn spend(edit realm: Realm, payer: Estate, to: Place, due: Size, purpose: Purpose) -> Size {
-  payments.pay(edit realm.coinage, realm.folk(payer).beliefs, :purse(payer), to, due, purpose)
+  beliefs = realm.folk(payer).beliefs
+  lacking = max(due - realm.coinage.value_at(:purse(payer)), 0)
+  _ = payments.pay(edit realm.coinage, beliefs, :hoard(payer), :purse(payer), lacking, :saving)
+  payments.pay(edit realm.coinage, beliefs, :purse(payer), to, due, purpose)
 }
 
 pub fn trade(edit realm: Realm) {
@@ -25,6 +28,24 @@ pub fn trade(edit realm: Realm) {
     spare = realm.coinage.value_at(:purse(purchase.buyer)) * purchase.percent / 100
     _ = spend(edit realm, purchase.buyer, :purse(purchase.seller), max(need, spare), :trade)
   }
+}
+
+const wool_fleet_pence = 600
+const imports_percent = 20  // The part of their purse that the merchants spend abroad.
+const toll_grains = 2400
+
+// Foreigners buy wool with the worst of the realm's coins that they hold, and pay the crown's toll
+// in bars. Then the merchants buy wine and spices from them, by weight of silver.
+pub fn trade_abroad(edit realm: Realm) {
+  merchants = realm.folk(:merchants)
+  wool = opinion.cost(wool_fleet_pence, merchants.price)
+  assayed = payments.true_beliefs(realm.coinage)
+  _ = payments.pay(edit realm.coinage, assayed, :abroad, :purse(:merchants), wool, :trade)
+  realm.coinage.import_bars(min(toll_grains, realm.coinage.bars_abroad))
+
+  budget = realm.coinage.value_at(:purse(:merchants)) * imports_percent / 100
+  grains = budget * full_weight * 100 / (penny * merchants.price)
+  payments.pay_by_weight(edit realm.coinage, merchants.beliefs, :purse(:merchants), grains)
 }
 
 // People only learn about coins that they hold, or that passed through their hands this year.
@@ -65,6 +86,25 @@ fn takings(realm: Realm, estate: Estate) -> Worth? {
   }
 
   if value == 0 { none } else { weighted / value }
+}
+
+// People bury coins that they believe are clearly better than those they're being paid in, and
+// bring half of a buried issue out again once it seems no better.
+pub fn hoard(edit realm: Realm) {
+  for estate in Estate.all {
+    going = takings(realm, estate) else continue
+    for id, belief in realm.people[Int(estate)].beliefs {
+      issue = realm.coinage.issues[id]
+      worth = opinion.worth(belief, issue.face)
+      if worth * 100 > going * 102 {
+        buried = issue.at(:purse(estate)) * estate.thrift / 100
+        realm.coinage.move(id, buried, :purse(estate), :hoard(estate), :saving)
+      } else if worth <= going {
+        dug_up = issue.at(:hoard(estate)).ceil_div(2)
+        realm.coinage.move(id, dug_up, :hoard(estate), :purse(estate), :saving)
+      }
+    }
+  }
 }
 
 pub fn set_prices(edit realm: Realm) {

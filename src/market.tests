@@ -43,3 +43,37 @@ test "nobody learns about coins that never leave the treasury" {
   discover(edit realm)
   expect realm.people.all(folk => folk.beliefs[id] == 240)
 }
+
+test "good coins are buried once bad ones are noticed" {
+  var realm = realm_with_new_pennies(12)
+  realm.coinage.move(0, 600, :treasury, :purse(:soldiers), :trade)  // Or they'd spend every coin.
+  trade(edit realm)
+  hoard(edit realm)
+  expect realm.coinage.issues[0].at(:hoard(each(Estate.all))) > 0
+  expect Estate.all.all(estate => realm.coinage.issues[1].at(:hoard(estate)) == 0)
+}
+
+test "nobody hoards while every penny is honest, and old hoards come out" {
+  var realm = realm_with_new_pennies(24)
+  realm.coinage.move(0, 100, :purse(:farmers), :hoard(:farmers), :saving)
+  trade(edit realm)
+  hoard(edit realm)
+  expect Estate.all.map(estate => realm.coinage.value_at(:hoard(estate))) == [100, 0, 0]
+}
+
+test "people dig up only what their purse lacks" {
+  var realm = Realm.new()
+  realm.coinage.move(0, 1500, :purse(:farmers), :hoard(:farmers), :saving)
+  collect_taxes(edit realm)
+  expect realm.coinage.issues[0].at(:purse(:farmers)) == 0
+  expect realm.coinage.issues[0].at(:hoard(:farmers)) == 1400
+}
+
+test "good pennies sail, and bad ones come home" {
+  var realm = realm_with_new_pennies(12)
+  realm.coinage.move(1, 400, :purse(:soldiers), :abroad, :trade)
+  trade_abroad(edit realm)
+  expect realm.coinage.issues[1].at(:abroad) == 0
+  expect realm.coinage.issues[0].at(:abroad) == 1000 - 200 + 620
+  expect realm.coinage.bullion == 9600 - 400 * 12 + 2400
+}

@@ -24,6 +24,27 @@ spec fn seems_poorer(issues: [Issue], beliefs: [Belief], poorer: Int, better: In
   beliefs[poorer] * issues[better].face < beliefs[better] * issues[poorer].face
 }
 
+// Foreigners ignore proclamations and weigh what they're given. So a debt to them is in grains, and
+// the payer sends the coins that seem to have the most silver for their value at home.
+pub fn pay_by_weight(edit coinage: Coinage, beliefs: [Belief], from: Place, grains: Size) {
+  require beliefs.size == coinage.issues.size and from != :abroad
+
+  // No coin is shipped while its owner holds one that they believe is better.
+  claim every shipped in 0..beliefs.size, better in 0..beliefs.size {
+    if coinage.issues[shipped].at(from) < (old coinage).issues[shipped].at(from)
+        and seems_poorer((old coinage).issues, beliefs, shipped, better) {
+      coinage.issues[better].at(from) == 0
+    }
+  }
+
+  stacks = List.filled_by(beliefs.size, id => {
+    issue = coinage.issues[id]
+    Stack { coins: issue.at(from), value: issue.grains, dearness: -worth(beliefs[id], issue.face) }
+  })
+
+  hand_over(edit coinage, spending.choose(stacks, grains), from, :abroad, :trade)
+}
+
 // Pays a debt in halfpence at the proclaimed values, and returns what's left unpaid.
 pub fn pay(
   edit coinage: Coinage,

@@ -45,3 +45,9 @@ test "what's really in the coins has no say in which are spent" (
   _ = pay(edit other, beliefs, purse, :treasury, due % 900, :tax)
   expect counts(one, purse) == counts(other, purse)
 }
+
+test "foreigners count the real silver, whatever the payer believes" {
+  var money = farmers_with([24, 12])
+  pay_by_weight(edit money, [150, 200], purse, 1440)
+  expect counts(money, :abroad) == [10, 100]
+}

@@ -4,8 +4,10 @@ import ./realm { Realm }
 
 pub fn pass(edit realm: Realm) {
   market.trade(edit realm)
+  market.trade_abroad(edit realm)
   market.discover(edit realm)
   market.collect_taxes(edit realm)
+  market.hoard(edit realm)
   market.set_prices(edit realm)
   realm.coinage.clear_journal()
   realm.year += 1
