@@ -2,7 +2,7 @@
 import ./coinage { Grains }
 import ./crown { Order }
 
-pub type Command = order(Order) | next | look | help | quit
+pub type Command = order(Order) | next | look | account | follow(year: Size) | help | quit
 
 pub table Mistake | advice: Str {
   unknown         | "The clerk doesn't know that order. Type help for those he does."
@@ -17,6 +17,8 @@ pub const help_text = """
   melt all               melt the whole treasury down
   next                   end the year
   look                   see how things stand
+  account                read last year's account again
+  follow ISSUE           follow one issue through every year's account
   quit                   abdicate
   Leave out an amount in brackets to do as much as you can.
   """
@@ -45,12 +47,14 @@ pub fn parse(line: Str) -> Command {
     ["mint"] => fail Mistake.grains
     ["mint", grains] => :order(:mint(parse_grains(grains), none))
     ["mint", grains, coins] => :order(:mint(parse_grains(grains), parse_amount(coins)))
-    ["melt"] => fail Mistake.issue
+    ["melt"] | ["follow"] => fail Mistake.issue
     ["melt", "all"] => :order(:melt_all)
     ["melt", issue] => :order(:melt(parse_issue(issue), none))
     ["melt", issue, coins] => :order(:melt(parse_issue(issue), parse_amount(coins)))
     ["next"] => :next
     ["look"] => :look
+    ["account"] => :account
+    ["follow", issue] => :follow(parse_issue(issue))
     ["help"] | ["?"] => :help
     ["quit"] => :quit
     else => fail Mistake.unknown

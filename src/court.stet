@@ -1,4 +1,5 @@
 // What the king is told while he gives his orders.
+import ./account
 import ./crown { Deed, Refusal }
 import ./realm { Realm }
 import ./wording { issue_name, money, paragraph, pennies }
@@ -36,4 +37,23 @@ pub fn refuse(refusal: Refusal) -> Text {
     :too_few_coins(0) => "The treasury has no such coins to melt."
     :too_few_coins(held) => "The treasury has only {pennies(held)} of that issue."
   })
+}
+
+// The account of the year that ended last. Its count of the silver is today's.
+pub fn annual_account(realm: Realm) -> Text {
+  last = realm.accounts.last() else return "The first account is drawn up when this year ends."
+  lines = realm.accounts.filter(line => line.year == last.year)
+  [
+    "The account for year {last.year}, in coins:",
+    account.by_issue(lines),
+    account.silver(realm.coinage),
+  ].join("\n")
+}
+
+// One issue's line from every account so far.
+pub fn history(realm: Realm, issue_year: Size) -> Text {
+  if realm.issue_of(issue_year) is none { return refuse(:no_such_issue) }
+  lines = realm.accounts.filter(line => line.issue_year == issue_year)
+  if lines.is_empty() { return "No account has mentioned that issue yet." }
+  "The travels of the {issue_name(issue_year)} pennies:\n{account.by_year(lines)}"
 }

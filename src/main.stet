@@ -31,9 +31,12 @@ fn answer(edit realm: Realm, line: Str) -> Bool {
     }
     :next => {
       year.pass(edit realm)
+      Console.print("\n{court.annual_account(realm)}\n")
       Console.print(court.situation(realm))
     }
     :look => Console.print(court.situation(realm))
+    :account => Console.print(court.annual_account(realm))
+    :follow(issue_year) => Console.print(court.history(realm, issue_year))
     :help => Console.print(commands.help_text)
     :quit => return false
   }

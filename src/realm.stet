@@ -1,4 +1,5 @@
 // The state of a reign.
+import ./account
 import ./coinage { Coinage, Grains, full_weight }
 import ./estates { Estate }
 import ./opinion { Belief, Price }
@@ -6,7 +7,12 @@ import ./opinion { Belief, Price }
 // One estate's state of mind. It has a belief for each issue, in the coinage's order.
 pub data Folk { beliefs: List<Belief>, price: Price = 100 }
 
-pub data Realm { year: Size, coinage: Coinage, people: [Folk; 3] }
+pub data Realm {
+  year: Size,
+  coinage: Coinage,
+  people: [Folk; 3],
+  accounts: List<account.Line> = [],  // The lines of every year that has ended.
+}
 
 // The realm on the day of the coronation, when every penny is honest.
 pub fn Realm.new() -> Realm {

@@ -1,4 +1,5 @@
 // Ends one year and begins the next.
+import ./account
 import ./market
 import ./realm { Realm }
 
@@ -9,6 +10,7 @@ pub fn pass(edit realm: Realm) {
   market.collect_taxes(edit realm)
   market.hoard(edit realm)
   market.set_prices(edit realm)
+  realm.accounts.append(account.draw_up(realm.coinage, realm.year))
   realm.coinage.clear_journal()
   realm.year += 1
 }

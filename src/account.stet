@@ -1,0 +1,109 @@
+// The annual account, which follows each issue into hoards, abroad and home again.
+import unicode
+import ./coinage { Coinage, Issue, Step }
+import ./estates { Estate }
+import ./wording { issue_name }
+
+// Where an issue's coins lay at the end of a year, and how many moved during it.
+pub data Line {
+  year: Size,
+  issue_year: Size,
+  treasury: Int,
+  purses: Int,
+  hoards: Int,
+  abroad: Int,
+  struck: Int,
+  melted: Int,
+  buried: Int,
+  dug_up: Int,
+  sailed: Int,
+  came_home: Int,
+  taxes: Int,
+}
+
+fn line_for(money: Coinage, year: Size, id: Size, issue: Issue) -> Line {
+  Line {
+    year,
+    issue_year: issue.year,
+    treasury: issue.at(:treasury),
+    purses: Estate.all.sum(estate => issue.at(:purse(estate))),
+    hoards: Estate.all.sum(estate => issue.at(:hoard(estate))),
+    abroad: issue.at(:abroad),
+    struck: tally(money, id, step => step is :struck),
+    melted: tally(money, id, step => step is :melted),
+    buried: tally(money, id, step => step is :moved(_, :hoard(_), _)),
+    dug_up: tally(money, id, step => step is :moved(:hoard(_), _, _)),
+    sailed: tally(money, id, step => step is :moved(_, :abroad, _)),
+    came_home: tally(money, id, step => step is :moved(:abroad, _, _)),
+    taxes: tally(money, id, step => step is :moved(_, _, :tax)),
+  }
+}
+
+fn tally(money: Coinage, id: Size, counts: fn(Step) -> Bool) -> Int {
+  money.journal.sum(entry => if entry.issue == id and counts(entry.step) { entry.coins } else { 0 })
+}
+
+// Returns a line for each issue that had any coins during the year that the journal covers.
+pub fn draw_up(money: Coinage, year: Size) -> List<Line> {
+  List
+    .filled_by(money.issues.size, id => line_for(money, year, id, money.issues[id]))
+    .filter(line => line.treasury + line.purses + line.hoards + line.abroad + line.melted > 0)
+}
+
+// One year's lines, with a row for each issue.
+pub fn by_issue(lines: [Line]) -> Text {
+  tabulate("Issue", lines, line => issue_name(line.issue_year))
+}
+
+// One issue's lines, with a row for each year.
+pub fn by_year(lines: [Line]) -> Text { tabulate("Year", lines, line => "{line.year}") }
+
+// The numbers have no commas, so that the table fits in 80 columns.
+fn tabulate(heading: Str, lines: [Line], label: fn(Line) -> Text) -> Text {
+  var rows: List<List<Text>> = [
+    ["", "Net", "Paid", "", "Dug", "", "Came", "In", "In", "In", "Now"],
+    [
+      heading,
+      "struck",
+      "as tax",
+      "Buried",
+      "up",
+      "Sailed",
+      "home",
+      "chest",
+      "purse",
+      "hoard",
+      "abroad",
+    ],
+  ]
+
+  for line in lines {
+    moved = [
+      line.struck - line.melted,
+      line.taxes,
+      line.buried,
+      line.dug_up,
+      line.sailed,
+      line.came_home,
+    ]
+    lying = [line.treasury, line.purses, line.hoards, line.abroad]
+    rows.push([label(line)] + moved.map(cell) + lying.map(cell))
+  }
+
+  unicode.format_table(rows, [unicode.Align.left] + List.filled(10, unicode.Align.right)).trim_end()
+}
+
+fn cell(coins: Int) -> Text {
+  if coins == 0 { "." } else { "{coins}" }
+}
+
+// Adds up the silver as it really lies, so that the player can see that none is missing.
+pub fn silver(money: Coinage) -> Text {
+  purses = Estate.all.sum(estate => money.silver_at(:purse(estate)))
+  hoards = Estate.all.sum(estate => money.silver_at(:hoard(estate)))
+  coins = money.silver_at(:treasury) + purses + hoards
+  exports = money.silver_at(:abroad) + money.bars_abroad
+  total = coins + money.bullion + exports
+  "Silver in grains: {coins.with_commas()} coin + {money.bullion.with_commas()} bullion + "
+    + "{exports.with_commas()} exported = {total.with_commas()}."
+}

@@ -1,0 +1,36 @@
+// 1,000 pennies are struck, and some of them go everywhere.
+fn travelled() -> Coinage {
+  var money = Coinage.new()
+  money.import_bars(20_000)
+  id = money.cut_dies(3, 18)
+  money.strike(id, 1000)
+  money.melt(id, 10)
+  money.move(id, 900, :treasury, :purse(:merchants), :trade)
+  money.move(id, 300, :purse(:merchants), :hoard(:merchants), :saving)
+  money.move(id, 40, :hoard(:merchants), :purse(:merchants), :saving)
+  money.move(id, 200, :purse(:merchants), :abroad, :trade)
+  money.move(id, 50, :abroad, :purse(:farmers), :trade)
+  money.move(id, 7, :purse(:farmers), :treasury, :tax)
+  money
+}
+
+test "each movement has its column" {
+  expect by_issue(draw_up(travelled(), 3)).lines()[2].words().list()
+    == ["y3", "990", "7", "300", "40", "200", "50", "97", "483", "260", "150"]
+}
+
+test "the silver is counted where it lies" {
+  expect silver(travelled())
+    == "Silver in grains: 15,120 coin + 2,180 bullion + 222,700 exported = 240,000."
+}
+
+test "an issue leaves the account the year after its last coin is melted" {
+  var money = Coinage.new()
+  money.import_bars(240)
+  id = money.cut_dies(1, 24)
+  money.strike(id, 10)
+  money.melt(id, 10)
+  expect draw_up(money, 1).size == 1
+  money.clear_journal()
+  expect draw_up(money, 2).is_empty()
+}
