@@ -1,5 +1,5 @@
 // Reads a line that the player typed.
-import ./coinage { Grains }
+import ./coinage { Grains, penny }
 import ./crown { Order }
 
 pub type Command = order(Order) | next | look | account | follow(year: Size) | help | quit
@@ -9,12 +9,15 @@ pub table Mistake | advice: Str {
   grains          | "A penny holds from 1 to 24 grains of silver, as in: mint 20"
   issue           | "Name an issue as the account does, such as old or y3."
   amount          | "An amount is a whole number, such as 250."
+  pence           | "A sum is in pence and halfpence, such as 250 or 250.5d."
 }
 
 pub const help_text = """
   mint GRAINS [COINS]    strike bullion into pennies of 1 to 24 grains of silver
   melt ISSUE [COINS]     melt the treasury's coins of one issue, such as old or y3
   melt all               melt the whole treasury down
+  pay [PENCE]            pay the soldiers' wages
+  repair [LEAKS]         have the castle's roof mended
   next                   end the year
   look                   see how things stand
   account                read last year's account again
@@ -27,6 +30,14 @@ pub const help_text = """
 fn parse_amount(word: Str) -> Size {
   number = word.replace(",", "").parse_digits(10) else fail Mistake.amount
   Size.of(number) else fail Mistake.amount
+}
+
+// Reads a sum such as 250 or 1.5d, and returns it in halfpence.
+fn parse_pence(word: Str) -> Size {
+  (whole, fraction) = word.trim_suffix("d").cut('.')
+  if fraction is some(digits) and digits != "5" { fail Mistake.pence }
+  pence = parse_amount(whole) catch _ { fail Mistake.pence }
+  Size.of(pence * penny + if fraction is none { 0 } else { 1 }) else fail Mistake.pence
 }
 
 fn parse_grains(word: Str) -> Grains {
@@ -51,6 +62,10 @@ pub fn parse(line: Str) -> Command {
     ["melt", "all"] => :order(:melt_all)
     ["melt", issue] => :order(:melt(parse_issue(issue), none))
     ["melt", issue, coins] => :order(:melt(parse_issue(issue), parse_amount(coins)))
+    ["pay"] => :order(:pay(none))
+    ["pay", pence] => :order(:pay(parse_pence(pence)))
+    ["repair"] => :order(:repair(none))
+    ["repair", leaks] => :order(:repair(parse_amount(leaks)))
     ["next"] => :next
     ["look"] => :look
     ["account"] => :account

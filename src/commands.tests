@@ -12,3 +12,9 @@ test "a mistake is named" {
   expect parse(each("melt", "melt y", "melt crown")) fails :issue
   expect parse(each("dance", "mint 18 1 1", "quit now")) fails :unknown
 }
+
+test "a sum can be typed as the game prints it" {
+  expect parse("pay 1,200.5d") == :order(:pay(2401))
+  expect parse("pay 30") == :order(:pay(60))
+  expect parse(each("pay 1.25", "pay 1.", "pay d", "pay -1", "pay 72057594037927936")) fails :pence
+}

@@ -5,7 +5,25 @@ import ./realm { Realm }
 import ./wording { issue_name, money, paragraph, pennies }
 
 pub fn situation(realm: Realm) -> Text {
-  ["===== Year {realm.year} =====", treasury(realm)].join("\n")
+  ["===== Year {realm.year} =====", treasury(realm), roof(realm), wages(realm)].join("\n")
+}
+
+table drip(leaks: Size) -> Str {
+  0       => "The castle is dry."
+  1..=4   => "There's a bucket in the chapel."
+  5..=9   => "It drips in the soup."
+  10..=14 => "The queen sleeps under an oilcloth."
+  15..=19 => "Ducks have settled in the great hall."
+  else    => "The rafters groan all night."
+}
+
+fn roof(realm: Realm) -> Text {
+  "Roof: {realm.leaks.with_noun("leak")}, at {money(realm.repair_cost())} each. {drip(realm.leaks)}"
+}
+
+fn wages(realm: Realm) -> Text {
+  arrears = realm.wages_owed - realm.wages()
+  "Wages: {money(realm.wages_owed)} owed{if arrears > 0 { ", with {money(arrears)} of arrears" } else { "" }}."
 }
 
 fn treasury(realm: Realm) -> Text {
@@ -23,6 +41,9 @@ pub fn confirm(deed: Deed, realm: Realm) -> Text {
     :minted(0, grains) => "The dies are cut for {grains.with_noun("grain")}, but nothing is struck."
     :minted(coins, grains) => "The mint strikes {pennies(coins)} of {grains.with_noun("grain")}."
     :melted(coins, grains) => "You melt {pennies(coins)} down to {grains.with_noun("grain")}."
+    :paid(halfpence) =>
+      "The soldiers take {money(halfpence)}, and are owed {money(realm.wages_owed)}."
+    :repaired(leaks, halfpence) => "The masons mend {leaks.with_noun("leak")} for {money(halfpence)}, which leaves {realm.leaks}."
   }
 
   coin = money(realm.coinage.value_at(:treasury))
@@ -36,6 +57,12 @@ pub fn refuse(refusal: Refusal) -> Text {
     :too_little_bullion(enough_for) => "There's only bullion for {pennies(enough_for)}."
     :too_few_coins(0) => "The treasury has no such coins to melt."
     :too_few_coins(held) => "The treasury has only {pennies(held)} of that issue."
+    :cannot_afford(halfpence) =>
+      "That takes {money(halfpence)}, which is more than the treasury holds."
+    :more_than_owed(0) => "The soldiers are paid up."
+    :more_than_owed(halfpence) => "The soldiers are owed only {money(halfpence)}."
+    :too_few_leaks(0) => "The roof doesn't leak."
+    :too_few_leaks(leaks) => "The roof has only {leaks.with_noun("leak")}."
   })
 }
 

@@ -1,17 +1,31 @@
 // The orders that the king can give, and what comes of each.
 import ./coinage { Grains }
+import ./estates { Estate }
+import ./payments
 import ./realm { Realm }
 
 // An order names an issue by its year. An amount that's left out means as much as possible.
-pub type Order = mint(grains: Grains, coins: Size?) | melt(year: Size, coins: Size?) | melt_all
+pub type Order =
+  | mint(grains: Grains, coins: Size?)
+  | melt(year: Size, coins: Size?)
+  | melt_all
+  | pay(halfpence: Size?)
+  | repair(leaks: Size?)
 
-pub type Deed = minted(coins: Size, grains: Grains) | melted(coins: Size, grains: Size)
+pub type Deed =
+  | minted(coins: Size, grains: Grains)
+  | melted(coins: Size, grains: Size)
+  | paid(halfpence: Size)
+  | repaired(leaks: Size, halfpence: Size)
 
 pub type Refusal =
   | no_such_issue
   | dies_already_cut(grains: Grains)
   | too_little_bullion(enough_for: Size)
   | too_few_coins(held: Size)
+  | cannot_afford(halfpence: Size)
+  | more_than_owed(halfpence: Size)
+  | too_few_leaks(leaks: Size)
 
 pub fn obey(edit realm: Realm, order: Order) -> Deed {
   claim if fails { identical(realm, old realm) }
@@ -20,6 +34,8 @@ pub fn obey(edit realm: Realm, order: Order) -> Deed {
     :mint(grains, coins) => mint(edit realm, grains, coins)
     :melt(year, coins) => melt(edit realm, year, coins)
     :melt_all => melt_all(edit realm)
+    :pay(halfpence) => pay_wages(edit realm, halfpence)
+    :repair(leaks) => repair(edit realm, leaks)
   }
 }
 
@@ -56,4 +72,36 @@ fn melt_all(edit realm: Realm) -> Deed {
   grains = realm.coinage.silver_at(:treasury)
   for id, coins in held { realm.coinage.melt(id, coins) }
   :melted(held.sum(), grains)
+}
+
+// The king knows what's in every coin, and he too spends the poorest first. Returns what he paid,
+// which can be a little more than was due.
+fn spend(edit realm: Realm, to: Estate, due: Size) -> Size {
+  before = realm.coinage.value_at(:treasury)
+  known = payments.true_beliefs(realm.coinage)
+  _ = payments.pay(edit realm.coinage, known, :treasury, :purse(to), due, :trade)
+  before - realm.coinage.value_at(:treasury)
+}
+
+fn pay_wages(edit realm: Realm, wanted: Size?) -> Deed {
+  owed = realm.wages_owed
+  funds = realm.coinage.value_at(:treasury)
+  due = wanted else if funds == 0 { owed } else { min(owed, funds) }
+  if owed == 0 or due > owed { fail Refusal.more_than_owed(owed) }
+  if due > funds { fail Refusal.cannot_afford(due) }
+
+  paid = spend(edit realm, :soldiers, due)
+  realm.wages_owed = max(owed - paid, 0)
+  :paid(paid)
+}
+
+fn repair(edit realm: Realm, wanted: Size?) -> Deed {
+  each_leak = realm.repair_cost()
+  funds = realm.coinage.value_at(:treasury)
+  leaks = wanted else max(min(realm.leaks, funds / each_leak), 1)
+  if leaks > realm.leaks { fail Refusal.too_few_leaks(realm.leaks) }
+  if leaks * each_leak > funds { fail Refusal.cannot_afford(leaks * each_leak) }
+
+  realm.leaks -= leaks
+  :repaired(leaks, spend(edit realm, :merchants, leaks * each_leak))
 }

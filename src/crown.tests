@@ -21,3 +21,32 @@ test "the mint can't use silver that it doesn't have" {
   expect obey(edit realm, :melt(0, none)) == :melted(900, 21_600)
   expect obey(edit realm, :melt_all) fails :too_few_coins(0)
 }
+
+test "wages are paid in the treasury's poorest coins, and never twice" {
+  var realm = Realm.new()
+  _ = obey(edit realm, :mint(12, none))
+  expect obey(edit realm, :pay(1801)) fails :more_than_owed(1800)
+  expect obey(edit realm, :pay(200)) == :paid(200)
+  expect obey(edit realm, :pay(none)) == :paid(1600)
+  expect realm.coinage.issues.map(issue => issue.at(:purse(:soldiers))) == [500, 800]
+  expect obey(edit realm, :pay(none)) fails :more_than_owed(0)
+}
+
+test "a short treasury pays what it can" {
+  var realm = Realm.new()
+  expect obey(edit realm, :repair(2)) == :repaired(2, 400)
+  expect obey(edit realm, :pay(1800)) fails :cannot_afford(1800)
+  expect obey(edit realm, :pay(none)) == :paid(1400)
+  expect realm.wages_owed == 400
+  expect obey(edit realm, :pay(none)) fails :cannot_afford(400)
+  expect obey(edit realm, :repair(none)) fails :cannot_afford(200)
+}
+
+test "the masons mend as many leaks as there are, or as the king can afford" {
+  var realm = Realm.new()
+  expect obey(edit realm, :repair(11)) fails :too_few_leaks(10)
+  expect obey(edit realm, :repair(none)) == :repaired(9, 1800)
+  _ = obey(edit realm, :mint(24, none))
+  expect obey(edit realm, :repair(none)) == :repaired(1, 200)
+  expect obey(edit realm, :repair(none)) fails :too_few_leaks(0)
+}

@@ -11,6 +11,8 @@ pub data Realm {
   year: Size,
   coinage: Coinage,
   people: [Folk; 3],
+  leaks: Size = 10,
+  wages_owed: Size = 0,               // In halfpence, with any arrears.
   accounts: List<account.Line> = [],  // The lines of every year that has ended.
 }
 
@@ -27,8 +29,16 @@ pub fn Realm.new() -> Realm {
   money.clear_journal()
 
   trusting = Folk { beliefs: [opinion.truth(full_weight)] }
-  Realm { year: 1, coinage: money, people: [trusting, trusting, trusting] }
+  var realm = Realm { year: 1, coinage: money, people: [trusting, trusting, trusting] }
+  realm.wages_owed = realm.wages()
+  realm
 }
+
+// What the soldiers ask for this year's service, in halfpence.
+pub fn Realm.wages(self) -> Size { opinion.cost(900, @folk(:soldiers).price) }
+
+// What the merchants ask for the lead and slate to mend one leak, in halfpence.
+pub fn Realm.repair_cost(self) -> Size { opinion.cost(100, @folk(:merchants).price) }
 
 pub fn Realm.folk(self, estate: Estate) -> edit Folk { @people[Int(estate)] }
 
