@@ -1,11 +1,20 @@
 // What the king is told while he gives his orders.
+import unicode
 import ./account
 import ./crown { Deed, Refusal }
+import ./estates { Estate }
 import ./realm { Realm }
 import ./wording { issue_name, money, paragraph, pennies }
+import ./year { reign_years }
 
 pub fn situation(realm: Realm) -> Text {
-  ["===== Year {realm.year} =====", treasury(realm), roof(realm), wages(realm)].join("\n")
+  [
+    "===== Year {realm.year} of {reign_years} =====",
+    treasury(realm),
+    roof(realm),
+    wages(realm),
+    people(realm),
+  ].join("\n")
 }
 
 table drip(leaks: Size) -> Str {
@@ -24,6 +33,25 @@ fn roof(realm: Realm) -> Text {
 fn wages(realm: Realm) -> Text {
   arrears = realm.wages_owed - realm.wages()
   "Wages: {money(realm.wages_owed)} owed{if arrears > 0 { ", with {money(arrears)} of arrears" } else { "" }}."
+}
+
+table mood(anger: Size) -> Str {
+  0..=14  => "content"
+  15..=39 => "grumbling"
+  40..=69 => "angry"
+  else    => "near revolt"
+}
+
+pub fn people(realm: Realm) -> Text {
+  var rows: List<List<Text>> = [["", "Prices", "Anger"]]
+  for estate in Estate.all {
+    folk = realm.folk(estate)
+    causes = folk.grievances.map((grievance, anger) => "{grievance.words} +{anger}")
+    why = if causes.is_empty() { "" } else { " ({causes.join(", ")})" }
+    rows.push([estate.title, "{folk.price}%", "{folk.anger}", "{mood(folk.anger)}{why}"])
+  }
+
+  unicode.format_table(rows, [:left, :right, :right]).trim_end()
 }
 
 fn treasury(realm: Realm) -> Text {

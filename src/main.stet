@@ -5,6 +5,7 @@ import system
 import ./commands
 import ./court
 import ./crown
+import ./epitaph
 import ./realm { Realm }
 import ./year
 
@@ -12,6 +13,19 @@ import ./year
 data Options {}
 
 Options is cli.Cli
+
+// Reports on the year, and returns whether the reign goes on.
+fn end_year(edit realm: Realm) -> Bool {
+  ending = year.pass(edit realm)
+  Console.print("\n{court.annual_account(realm)}\n")
+  if ending is some(end) {
+    Console.print("{court.people(realm)}\n\n{epitaph.write(realm, end)}")
+    return false
+  }
+
+  Console.print(court.situation(realm))
+  true
+}
 
 // Answers one line, and returns whether the reign goes on.
 fn answer(edit realm: Realm, line: Str) -> Bool {
@@ -29,11 +43,7 @@ fn answer(edit realm: Realm, line: Str) -> Bool {
 
       Console.print(court.confirm(deed, realm))
     }
-    :next => {
-      year.pass(edit realm)
-      Console.print("\n{court.annual_account(realm)}\n")
-      Console.print(court.situation(realm))
-    }
+    :next => return end_year(edit realm)
     :look => Console.print(court.situation(realm))
     :account => Console.print(court.annual_account(realm))
     :follow(issue_year) => Console.print(court.history(realm, issue_year))

@@ -34,10 +34,15 @@ test "nothing is obeyed after quit" with scenarios {
 }
 
 test "each year ends with an account, and an issue can be followed through them" with scenarios {
-  output = play("account\nmint 18\nfollow y1\nnext\nnext\nfollow y1\nfollow y2\n")
+  output = play("account\nmint 18\nfollow y1\npay\nnext\nnext\nfollow y1\nfollow y2\n")
   expect output.contains("The first account is drawn up when this year ends.")
   expect output.contains("No account has mentioned that issue yet.")
   expect output.contains("The account for year 2") and output.count("= 240,000.") == 2
   expect output.contains("The travels of the y1 pennies:")
   expect output.contains("No such issue was ever struck.")
+}
+
+test "the game stops when the reign does" with scenarios {
+  output = play("next\nnext\nmelt all\n")
+  expect output.contains("The soldiers mutiny") and not output.contains("You melt")
 }

@@ -7,11 +7,12 @@ import ./realm { Realm }
 
 // A year's purchases, in the order that they happen. `pence` is what the buyer needs, at the
 // coronation's prices. A buyer with a fat purse spends `percent` of it instead.
-table Trade | buyer: Estate | seller: Estate | pence: Size | percent: Size {
-  bread     | :soldiers     | :farmers       | 550         | 42
-  ale       | :soldiers     | :merchants     | 250         | 36
-  wool      | :merchants    | :farmers       | 900         | 30
-  wares     | :farmers      | :merchants     | 800         | 25
+// `resentment` is the anger that the buyer feels if the price doubles.
+table Trade | buyer: Estate | seller: Estate | pence: Size | percent: Size | resentment: Size {
+  bread     | :soldiers     | :farmers       | 550         | 42            | 70
+  ale       | :soldiers     | :merchants     | 250         | 36            | 30
+  wool      | :merchants    | :farmers       | 900         | 30            | 150
+  wares     | :farmers      | :merchants     | 800         | 25            | 150
 }
 
 // Has an estate pay out of its purse, digging up only as much as it must. Returns what's unpaid.
@@ -26,7 +27,8 @@ pub fn trade(edit realm: Realm) {
   for purchase in Trade.all {
     need = opinion.cost(purchase.pence, realm.folk(purchase.seller).price)
     spare = realm.coinage.value_at(:purse(purchase.buyer)) * purchase.percent / 100
-    _ = spend(edit realm, purchase.buyer, :purse(purchase.seller), max(need, spare), :trade)
+    unpaid = spend(edit realm, purchase.buyer, :purse(purchase.seller), max(need, spare), :trade)
+    realm.provoke(purchase.buyer, :want, 25 * unpaid / need)
   }
 }
 
@@ -107,10 +109,16 @@ pub fn hoard(edit realm: Realm) {
   }
 }
 
+// An estate that raises its prices turns its customers against the king.
 pub fn set_prices(edit realm: Realm) {
   for estate in Estate.all {
     worth = takings(realm, estate) else continue
-    edit folk = realm.folk(estate)
-    folk.price = opinion.reprice(folk.price, worth)
+    before = realm.folk(estate).price
+    after = opinion.reprice(before, worth)
+    realm.folk(estate).price = after
+    rise = 100 * max(after - before, 0) / before
+    for purchase in Trade.all.filter(purchase => purchase.seller == estate) {
+      realm.provoke(purchase.buyer, :dear_prices, rise * purchase.resentment / 100)
+    }
   }
 }

@@ -77,3 +77,19 @@ test "good pennies sail, and bad ones come home" {
   expect realm.coinage.issues[0].at(:abroad) == 1000 - 200 + 620
   expect realm.coinage.bullion == 9600 - 400 * 12 + 2400
 }
+
+test "a rise in prices angers the buyers, and a fall doesn't" {
+  var realm = realm_with_new_pennies(12)
+  realm.folk(:merchants).price = 300
+  trade(edit realm)
+  set_prices(edit realm)
+  expect realm.folk(:merchants).grievances.has(:dear_prices)
+  expect not realm.folk(:farmers).grievances.has(:dear_prices)
+}
+
+test "people who can't buy what they need are angry" {
+  var realm = Realm.new()
+  trade(edit realm)
+  expect realm.folk(:soldiers).anger == 6 + 25  // They lack 150d of their bread, and all their ale.
+  expect realm.folk(:farmers).anger == 0
+}

@@ -4,8 +4,24 @@ import ./coinage { Coinage, Grains, full_weight }
 import ./estates { Estate }
 import ./opinion { Belief, Price }
 
-// One estate's state of mind. It has a belief for each issue, in the coinage's order.
-pub data Folk { beliefs: List<Belief>, price: Price = 100 }
+pub table Grievance | words: Str {
+  dear_prices       | "prices"
+  want              | "going without"
+  unpaid            | "arrears"
+}
+
+// One estate's state of mind.
+pub data Folk {
+  beliefs: List<Belief>,  // One for each issue, in the coinage's order.
+  price: Price = 100,
+  anger: Size = 0,
+  grievances: Map<Grievance, Int> = Map(),  // The anger that each has caused lately.
+}
+
+pub fn Folk.cool_down(edit self) {
+  @anger -= (@anger * 15).ceil_div(100)
+  @grievances.clear()
+}
 
 pub data Realm {
   year: Size,
@@ -41,6 +57,13 @@ pub fn Realm.wages(self) -> Size { opinion.cost(900, @folk(:soldiers).price) }
 pub fn Realm.repair_cost(self) -> Size { opinion.cost(100, @folk(:merchants).price) }
 
 pub fn Realm.folk(self, estate: Estate) -> edit Folk { @people[Int(estate)] }
+
+pub fn Realm.provoke(edit self, estate: Estate, grievance: Grievance, anger: Size) {
+  if anger == 0 { return }
+  edit folk = @folk(estate)
+  folk.anger += anger
+  folk.grievances.get_or_insert(grievance, 0) += anger
+}
 
 // Returns the position of the issue that was struck in this year of the reign.
 pub fn Realm.issue_of(self, year: Size) -> Size? {

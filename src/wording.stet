@@ -7,6 +7,8 @@ pub fn money(halfpence: Int) -> Text {
 
 pub fn pennies(coins: Int) -> Text { coins.with_noun("penny", "pennies") }
 
+pub fn tenths(count: Int) -> Text { "{count / 10}.{count % 10}" }
+
 pub fn issue_name(year: Size) -> Text {
   if year == 0 { "old" } else { "y{year}" }
 }

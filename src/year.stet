@@ -1,9 +1,20 @@
 // Ends one year and begins the next.
 import ./account
+import ./estates { Estate }
 import ./market
 import ./realm { Realm }
 
-pub fn pass(edit realm: Realm) {
+pub const reign_years = 15
+pub const fatal_leaks = 25
+pub const fatal_anger = 100
+
+pub type Ending = roof_fell | uprising(Estate) | old_age
+
+// Returns how the reign ended, if it did. Otherwise the realm is ready for the next year's orders.
+pub fn pass(edit realm: Realm) -> Ending? {
+  for edit folk in realm.people { folk.cool_down() }
+  realm.provoke(:soldiers, :unpaid, 45 * realm.wages_owed / realm.wages())
+
   market.trade(edit realm)
   market.trade_abroad(edit realm)
   market.discover(edit realm)
@@ -13,9 +24,22 @@ pub fn pass(edit realm: Realm) {
   realm.accounts.append(account.draw_up(realm.coinage, realm.year))
   realm.coinage.clear_journal()
   realm.leaks += new_leaks(realm.leaks)
+  if ending(realm) is some(end) { return end }
+
   realm.year += 1
   realm.wages_owed += realm.wages()
+  none
 }
 
 // Wet timber rots, so leaks breed more leaks.
 fn new_leaks(leaks: Size) -> Size { 2 + leaks / 4 }
+
+// A disaster in the last year still counts.
+fn ending(realm: Realm) -> Ending? {
+  if realm.leaks >= fatal_leaks { return :roof_fell }
+  for estate in Estate.all {
+    if realm.folk(estate).anger >= fatal_anger { return :uprising(estate) }
+  }
+
+  if realm.year >= reign_years { :old_age } else { none }
+}

@@ -1,0 +1,53 @@
+// How history remembers the king.
+import ./coinage { full_weight, penny }
+import ./estates { Estate }
+import ./realm { Realm }
+import ./wording { paragraph, tenths }
+import ./year { Ending, fatal_anger, fatal_leaks }
+
+// The real silver in 1d of the money that's in use, in tenths of a grain. Hoards don't count.
+fn standard(realm: Realm) -> Int {
+  places = Estate.all.map(estate => coinage.Place.purse(estate)) + [coinage.Place.treasury]
+  value = places.sum(place => realm.coinage.value_at(place))
+  silver = places.sum(place => realm.coinage.silver_at(place))
+  if value == 0 { 0 } else { 10 * penny * silver / value }
+}
+
+table epithet(is_sound: Bool, is_dry: Bool, is_loved: Bool) -> Str {
+  true  | true  | true  => "the Sterling"
+  true  | true  | false => "the Stern"
+  true  | false | true  => "the Honest and Damp"
+  true  | false | false => "the Threadbare"
+  false | true  | true  => "the Artful"
+  false | true  | false => "Coppernose"
+  false | false | true  => "the Forgiven"
+  false | false | false => "the Bad Penny"
+}
+
+// Crying the coin down can put more than 24 grains in 1d, which earns nothing extra.
+fn judgment(realm: Realm) -> Text {
+  anger = realm.people.sum(folk => folk.anger) / realm.people.size
+  coin = 50 * min(standard(realm), 10 * full_weight) / (10 * full_weight)
+  roof = 25 * (fatal_leaks - realm.leaks) / fatal_leaks
+  peace = 25 * (fatal_anger - anger) / fatal_anger
+  name = epithet(standard(realm) >= 180, realm.leaks < 10, anger < 30)
+  "You die in your bed, and the chroniclers call you Osric {name}. They give you {coin} of 50 for "
+    + "the coin, {roof} of 25 for the roof and {peace} of 25 for the peace: {coin + roof + peace} in all."
+}
+
+pub fn write(realm: Realm, ending: Ending) -> Text {
+  fate = match ending {
+    :old_age => judgment(realm)
+    :roof_fell => "The roof comes down during dinner. You are remembered as Osric the Flat."
+    :uprising(:farmers) =>
+      "The farmers come with pitchforks, and pelt you out of the realm with your own pennies."
+    :uprising(:merchants) =>
+      "The merchants send for your cousin, whose credit is better. You are not consulted."
+    :uprising(:soldiers) =>
+      "The soldiers mutiny, and sell you abroad. The buyer insists on weighing you."
+  }
+
+  legacy =
+    "You found {full_weight} grains of silver in a penny, and leave {tenths(standard(realm))}."
+  "===== The reign ends in year {realm.year} =====\n{paragraph(fate)}\n{legacy}"
+}
