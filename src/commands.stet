@@ -1,8 +1,8 @@
 // Reads a line that the player typed.
-import ./coinage { Grains, penny }
+import ./coinage { Face, Grains, penny }
 import ./crown { Order }
 
-pub type Command = order(Order) | next | look | account | follow(year: Size) | help | quit
+pub type Command = order(Order) | next | look | coins | account | follow(year: Size) | help | quit
 
 pub table Mistake | advice: Str {
   unknown         | "The clerk doesn't know that order. Type help for those he does."
@@ -10,6 +10,7 @@ pub table Mistake | advice: Str {
   issue           | "Name an issue as the account does, such as old or y3."
   amount          | "An amount is a whole number, such as 250."
   pence           | "A sum is in pence and halfpence, such as 250 or 250.5d."
+  face            | "A coin can be worth 0.5, 1, 1.5 or 2d, as in: proclaim old 1.5"
 }
 
 pub const help_text = """
@@ -18,10 +19,12 @@ pub const help_text = """
   melt all               melt the whole treasury down
   pay [PENCE]            pay the soldiers' wages
   repair [LEAKS]         have the castle's roof mended
+  proclaim ISSUE PENCE   declare each coin of an issue worth 0.5, 1, 1.5 or 2d
   next                   end the year
   look                   see how things stand
   account                read last year's account again
   follow ISSUE           follow one issue through every year's account
+  coins                  see what's in each issue, and what people think is
   quit                   abdicate
   Leave out an amount in brackets to do as much as you can.
   """
@@ -39,6 +42,8 @@ fn parse_pence(word: Str) -> Size {
   pence = parse_amount(whole) catch _ { fail Mistake.pence }
   Size.of(pence * penny + if fraction is none { 0 } else { 1 }) else fail Mistake.pence
 }
+
+fn parse_face(word: Str) -> Face { Face.of(parse_pence(word)) else fail Mistake.face }
 
 fn parse_grains(word: Str) -> Grains {
   number = word.parse_digits(10) else fail Mistake.grains
@@ -66,8 +71,11 @@ pub fn parse(line: Str) -> Command {
     ["pay", pence] => :order(:pay(parse_pence(pence)))
     ["repair"] => :order(:repair(none))
     ["repair", leaks] => :order(:repair(parse_amount(leaks)))
+    ["proclaim"] | ["proclaim", _] => fail Mistake.face
+    ["proclaim", issue, pence] => :order(:proclaim(parse_issue(issue), parse_face(pence)))
     ["next"] => :next
     ["look"] => :look
+    ["coins"] => :coins
     ["account"] => :account
     ["follow", issue] => :follow(parse_issue(issue))
     ["help"] | ["?"] => :help

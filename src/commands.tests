@@ -18,3 +18,9 @@ test "a sum can be typed as the game prints it" {
   expect parse("pay 30") == :order(:pay(60))
   expect parse(each("pay 1.25", "pay 1.", "pay d", "pay -1", "pay 72057594037927936")) fails :pence
 }
+
+test "a coin can be proclaimed at a halfpenny to twopence" {
+  expect parse("proclaim old 0.5") == :order(:proclaim(0, 1))
+  expect parse("proclaim y2 2d") == :order(:proclaim(2, 4))
+  expect parse(each("proclaim old", "proclaim old 0", "proclaim old 2.5")) fails :face
+}

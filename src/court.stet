@@ -4,7 +4,7 @@ import ./account
 import ./crown { Deed, Refusal }
 import ./estates { Estate }
 import ./realm { Realm }
-import ./wording { issue_name, money, paragraph, pennies }
+import ./wording { issue_name, money, paragraph, pennies, tenths }
 import ./year { reign_years }
 
 pub fn situation(realm: Realm) -> Text {
@@ -72,6 +72,9 @@ pub fn confirm(deed: Deed, realm: Realm) -> Text {
     :paid(halfpence) =>
       "The soldiers take {money(halfpence)}, and are owed {money(realm.wages_owed)}."
     :repaired(leaks, halfpence) => "The masons mend {leaks.with_noun("leak")} for {money(halfpence)}, which leaves {realm.leaks}."
+    :proclaimed(year, face, grains) =>
+      "The heralds cry the {issue_name(year)} penny at {money(face)}. "
+        + "It still holds {grains.with_noun("grain")}."
   }
 
   coin = money(realm.coinage.value_at(:treasury))
@@ -89,6 +92,8 @@ pub fn refuse(refusal: Refusal) -> Text {
       "That takes {money(halfpence)}, which is more than the treasury holds."
     :more_than_owed(0) => "The soldiers are paid up."
     :more_than_owed(halfpence) => "The soldiers are owed only {money(halfpence)}."
+    :already_proclaimed => "The heralds are hoarse. There's one proclamation a year."
+    :same_face(face) => "That issue already passes for {money(face)}."
     :too_few_leaks(0) => "The roof doesn't leak."
     :too_few_leaks(leaks) => "The roof has only {leaks.with_noun("leak")}."
   })
@@ -111,4 +116,17 @@ pub fn history(realm: Realm, issue_year: Size) -> Text {
   lines = realm.accounts.filter(line => line.issue_year == issue_year)
   if lines.is_empty() { return "No account has mentioned that issue yet." }
   "The travels of the {issue_name(issue_year)} pennies:\n{account.by_year(lines)}"
+}
+
+// What each issue passes for, what's in it, and what each estate believes is in it.
+pub fn assay(realm: Realm) -> Text {
+  var rows: List<List<Text>> = [["Issue", "Value", "Really"]]
+  for estate in Estate.all { rows[0].push(estate.title) }
+  for id, issue in realm.coinage.issues {
+    facts = [issue_name(issue.year), money(issue.face), "{issue.grains}"]
+    rows.push(facts + realm.people.map(folk => tenths(folk.beliefs[id])))
+  }
+
+  "The grains of silver in each coin, and what people take them to be:\n"
+    + unicode.format_table(rows, [:left, :right, :right, :right, :right, :right]).trim_end()
 }

@@ -1,8 +1,8 @@
 // The orders that the king can give, and what comes of each.
-import ./coinage { Grains }
+import ./coinage { Face, Grains }
 import ./estates { Estate }
 import ./payments
-import ./realm { Realm }
+import ./realm { Grievance, Realm }
 
 // An order names an issue by its year. An amount that's left out means as much as possible.
 pub type Order =
@@ -11,12 +11,14 @@ pub type Order =
   | melt_all
   | pay(halfpence: Size?)
   | repair(leaks: Size?)
+  | proclaim(year: Size, face: Face)
 
 pub type Deed =
   | minted(coins: Size, grains: Grains)
   | melted(coins: Size, grains: Size)
   | paid(halfpence: Size)
   | repaired(leaks: Size, halfpence: Size)
+  | proclaimed(year: Size, face: Face, grains: Grains)
 
 pub type Refusal =
   | no_such_issue
@@ -26,6 +28,8 @@ pub type Refusal =
   | cannot_afford(halfpence: Size)
   | more_than_owed(halfpence: Size)
   | too_few_leaks(leaks: Size)
+  | already_proclaimed
+  | same_face(face: Face)
 
 pub fn obey(edit realm: Realm, order: Order) -> Deed {
   claim if fails { identical(realm, old realm) }
@@ -36,6 +40,7 @@ pub fn obey(edit realm: Realm, order: Order) -> Deed {
     :melt_all => melt_all(edit realm)
     :pay(halfpence) => pay_wages(edit realm, halfpence)
     :repair(leaks) => repair(edit realm, leaks)
+    :proclaim(year, face) => proclaim(edit realm, year, face)
   }
 }
 
@@ -104,4 +109,28 @@ fn repair(edit realm: Realm, wanted: Size?) -> Deed {
 
   realm.leaks -= leaks
   :repaired(leaks, spend(edit realm, :merchants, leaks * each_leak))
+}
+
+// Angers an estate by the percentage of its money that an order costs it.
+fn resent(edit realm: Realm, estate: Estate, grievance: Grievance, loss: Size) {
+  if loss == 0 { return }
+  wealth = realm.coinage.value_at(:purse(estate)) + realm.coinage.value_at(:hoard(estate))
+  realm.provoke(estate, grievance, 100 * loss / wealth)
+}
+
+// Crying a coin down robs its holders at once. Crying it up is paid for later, in prices.
+fn proclaim(edit realm: Realm, year: Size, face: Face) -> Deed {
+  id = realm.issue_of(year) else fail Refusal.no_such_issue
+  issue = realm.coinage.issues[id]
+  if face == issue.face { fail Refusal.same_face(face) }
+  if realm.has_proclaimed { fail Refusal.already_proclaimed }
+
+  for estate in Estate.all {
+    held = issue.at(:purse(estate)) + issue.at(:hoard(estate))
+    resent(edit realm, estate, :proclamation, held * max(issue.face - face, 0))
+  }
+
+  realm.coinage.proclaim(id, face)
+  realm.has_proclaimed = true
+  :proclaimed(year, face, issue.grains)
 }

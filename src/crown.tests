@@ -50,3 +50,19 @@ test "the masons mend as many leaks as there are, or as the king can afford" {
   expect obey(edit realm, :repair(none)) == :repaired(1, 200)
   expect obey(edit realm, :repair(none)) fails :too_few_leaks(0)
 }
+
+test "crying a coin up fills the treasury with pence, but not with silver" {
+  var realm = Realm.new()
+  expect obey(edit realm, :proclaim(0, 4)) == :proclaimed(0, 4, 24)
+  expect realm.coinage.value_at(:treasury) == 3600 and realm.people.all(folk => folk.anger == 0)
+  expect obey(edit realm, :melt_all) == :melted(900, 21_600)
+}
+
+test "crying a coin down angers those who hold it, and can't be undone that year" {
+  var realm = Realm.new()
+  expect obey(edit realm, :proclaim(0, 2)) fails :same_face(2)
+  expect obey(edit realm, :proclaim(1, 1)) fails :no_such_issue
+  _ = obey(edit realm, :proclaim(0, 1))
+  expect realm.people.all(folk => folk.anger == 50)
+  expect obey(edit realm, :proclaim(0, 2)) fails :already_proclaimed
+}

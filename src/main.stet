@@ -45,6 +45,7 @@ fn answer(edit realm: Realm, line: Str) -> Bool {
     }
     :next => return end_year(edit realm)
     :look => Console.print(court.situation(realm))
+    :coins => Console.print(court.assay(realm))
     :account => Console.print(court.annual_account(realm))
     :follow(issue_year) => Console.print(court.history(realm, issue_year))
     :help => Console.print(commands.help_text)

@@ -46,3 +46,11 @@ test "the game stops when the reign does" with scenarios {
   output = play("next\nnext\nmelt all\n")
   expect output.contains("The soldiers mutiny") and not output.contains("You melt")
 }
+
+test "a coin's proclaimed value, real silver and reputation are three things" with scenarios {
+  expect play("mint 16\nproclaim y1 1.5\ncoins\n").contains("""
+    Issue  Value  Really  Farmers  Merchants  Soldiers
+    old       1d      24     24.0       24.0      24.0
+    y1      1.5d      16     24.0       20.0      22.0
+    """)
+}

@@ -8,6 +8,7 @@ pub table Grievance | words: Str {
   dear_prices       | "prices"
   want              | "going without"
   unpaid            | "arrears"
+  proclamation      | "proclamation"
 }
 
 // One estate's state of mind.
@@ -29,6 +30,7 @@ pub data Realm {
   people: [Folk; 3],
   leaks: Size = 10,
   wages_owed: Size = 0,               // In halfpence, with any arrears.
+  has_proclaimed: Bool = false,       // The heralds ride out only once a year.
   accounts: List<account.Line> = [],  // The lines of every year that has ended.
 }
 

@@ -28,6 +28,7 @@ pub fn pass(edit realm: Realm) -> Ending? {
 
   realm.year += 1
   realm.wages_owed += realm.wages()
+  realm.has_proclaimed = false
   none
 }
 
