@@ -19,6 +19,7 @@ pub const help_text = """
   melt all               melt the whole treasury down
   pay [PENCE]            pay the soldiers' wages
   repair [LEAKS]         have the castle's roof mended
+  recall ISSUE           swap the people's coins of an issue for this year's
   proclaim ISSUE PENCE   declare each coin of an issue worth 0.5, 1, 1.5 or 2d
   next                   end the year
   look                   see how things stand
@@ -63,7 +64,7 @@ pub fn parse(line: Str) -> Command {
     ["mint"] => fail Mistake.grains
     ["mint", grains] => :order(:mint(parse_grains(grains), none))
     ["mint", grains, coins] => :order(:mint(parse_grains(grains), parse_amount(coins)))
-    ["melt"] | ["follow"] => fail Mistake.issue
+    ["melt"] | ["recall"] | ["follow"] => fail Mistake.issue
     ["melt", "all"] => :order(:melt_all)
     ["melt", issue] => :order(:melt(parse_issue(issue), none))
     ["melt", issue, coins] => :order(:melt(parse_issue(issue), parse_amount(coins)))
@@ -71,6 +72,7 @@ pub fn parse(line: Str) -> Command {
     ["pay", pence] => :order(:pay(parse_pence(pence)))
     ["repair"] => :order(:repair(none))
     ["repair", leaks] => :order(:repair(parse_amount(leaks)))
+    ["recall", issue] => :order(:recall(parse_issue(issue)))
     ["proclaim"] | ["proclaim", _] => fail Mistake.face
     ["proclaim", issue, pence] => :order(:proclaim(parse_issue(issue), parse_face(pence)))
     ["next"] => :next

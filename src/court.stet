@@ -75,6 +75,15 @@ pub fn confirm(deed: Deed, realm: Realm) -> Text {
     :proclaimed(year, face, grains) =>
       "The heralds cry the {issue_name(year)} penny at {money(face)}. "
         + "It still holds {grains.with_noun("grain")}."
+    :recalled(handed_in, replacements, hidden) => {
+      bailiffs = if hidden == 0 {
+        ""
+      } else {
+        " Another {pennies(hidden)} can't be found, and the gardens look freshly dug."
+      }
+
+      "The mint takes in {pennies(handed_in)}, and gives back {replacements.with_commas()} of this year's.{bailiffs}"
+    }
   }
 
   coin = money(realm.coinage.value_at(:treasury))
@@ -94,6 +103,11 @@ pub fn refuse(refusal: Refusal) -> Text {
     :more_than_owed(halfpence) => "The soldiers are owed only {money(halfpence)}."
     :already_proclaimed => "The heralds are hoarse. There's one proclamation a year."
     :same_face(face) => "That issue already passes for {money(face)}."
+    :no_dies => "A recall is paid in this year's pennies, so mint first. To cut the dies alone, mint no coins: mint 22 0"
+    :recalls_itself => "This year's pennies are what a recall is paid in. Name an older issue."
+    :nothing_to_recall => "Nobody will admit to having any."
+    :cannot_replace(grains) =>
+      "To replace those coins, the mint needs another {grains.with_noun("grain")} of bullion."
     :too_few_leaks(0) => "The roof doesn't leak."
     :too_few_leaks(leaks) => "The roof has only {leaks.with_noun("leak")}."
   })

@@ -2,7 +2,8 @@
 import ./coinage { Face, Grains }
 import ./estates { Estate }
 import ./payments
-import ./realm { Grievance, Realm }
+import ./realm { Realm }
+import ./recall
 
 // An order names an issue by its year. An amount that's left out means as much as possible.
 pub type Order =
@@ -12,6 +13,7 @@ pub type Order =
   | pay(halfpence: Size?)
   | repair(leaks: Size?)
   | proclaim(year: Size, face: Face)
+  | recall(year: Size)
 
 pub type Deed =
   | minted(coins: Size, grains: Grains)
@@ -19,6 +21,7 @@ pub type Deed =
   | paid(halfpence: Size)
   | repaired(leaks: Size, halfpence: Size)
   | proclaimed(year: Size, face: Face, grains: Grains)
+  | recalled(handed_in: Size, replacements: Size, hidden: Size)
 
 pub type Refusal =
   | no_such_issue
@@ -30,6 +33,10 @@ pub type Refusal =
   | too_few_leaks(leaks: Size)
   | already_proclaimed
   | same_face(face: Face)
+  | no_dies
+  | recalls_itself
+  | nothing_to_recall
+  | cannot_replace(grains_short: Size)
 
 pub fn obey(edit realm: Realm, order: Order) -> Deed {
   claim if fails { identical(realm, old realm) }
@@ -41,6 +48,7 @@ pub fn obey(edit realm: Realm, order: Order) -> Deed {
     :pay(halfpence) => pay_wages(edit realm, halfpence)
     :repair(leaks) => repair(edit realm, leaks)
     :proclaim(year, face) => proclaim(edit realm, year, face)
+    :recall(year) => order_recall(edit realm, year)
   }
 }
 
@@ -111,13 +119,6 @@ fn repair(edit realm: Realm, wanted: Size?) -> Deed {
   :repaired(leaks, spend(edit realm, :merchants, leaks * each_leak))
 }
 
-// Angers an estate by the percentage of its money that an order costs it.
-fn resent(edit realm: Realm, estate: Estate, grievance: Grievance, loss: Size) {
-  if loss == 0 { return }
-  wealth = realm.coinage.value_at(:purse(estate)) + realm.coinage.value_at(:hoard(estate))
-  realm.provoke(estate, grievance, 100 * loss / wealth)
-}
-
 // Crying a coin down robs its holders at once. Crying it up is paid for later, in prices.
 fn proclaim(edit realm: Realm, year: Size, face: Face) -> Deed {
   id = realm.issue_of(year) else fail Refusal.no_such_issue
@@ -127,10 +128,23 @@ fn proclaim(edit realm: Realm, year: Size, face: Face) -> Deed {
 
   for estate in Estate.all {
     held = issue.at(:purse(estate)) + issue.at(:hoard(estate))
-    resent(edit realm, estate, :proclamation, held * max(issue.face - face, 0))
+    realm.resent(estate, :proclamation, held * max(issue.face - face, 0))
   }
 
   realm.coinage.proclaim(id, face)
   realm.has_proclaimed = true
   :proclaimed(year, face, issue.grains)
+}
+
+fn order_recall(edit realm: Realm, year: Size) -> Deed {
+  old_id = realm.issue_of(year) else fail Refusal.no_such_issue
+  new_id = realm.issue_of(realm.year) else fail Refusal.no_dies
+  if old_id == new_id { fail Refusal.recalls_itself }
+
+  plan = recall.plan(realm, old_id, new_id)
+  if plan.handed_in() == 0 { fail Refusal.nothing_to_recall }
+  if plan.shortfall(realm) > 0 { fail Refusal.cannot_replace(plan.shortfall(realm)) }
+
+  plan.carry_out(edit realm)
+  :recalled(plan.handed_in(), plan.replacements(), plan.hidden())
 }

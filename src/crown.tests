@@ -66,3 +66,43 @@ test "crying a coin down angers those who hold it, and can't be undone that year
   expect realm.people.all(folk => folk.anger == 50)
   expect obey(edit realm, :proclaim(0, 2)) fails :already_proclaimed
 }
+
+test "a recall into thinner coin profits the crown, and drives half the old coin underground" {
+  var realm = Realm.new()
+  _ = obey(edit realm, :mint(12, 0))
+  expect obey(edit realm, :recall(0)) == :recalled(2450, 2450, 2450)
+  expect realm.coinage.bullion == 9600 + 2450 * 12
+  expect realm.coinage.issues.map(issue => issue.at(:hoard(:farmers))) == [1000, 0]
+  expect realm.coinage.issues.map(issue => issue.at(:purse(:farmers))) == [0, 1000]
+  expect realm.folk(:farmers).anger == 8  // They think that half their money lost a sixth.
+  expect obey(edit realm, :recall(0)) fails :nothing_to_recall
+}
+
+test "people who are fooled bring everything" {
+  var realm = Realm.new()
+  _ = obey(edit realm, :mint(20, 0))
+  expect obey(edit realm, :recall(0)) == :recalled(4900, 4900, 0)
+  expect realm.people.all(folk => folk.anger == 0)
+}
+
+test "a recall into better coin is paid for with the crown's silver" {
+  var realm = Realm.new()
+  _ = obey(edit realm, :mint(12, none))
+  realm.coinage.move(1, 800, :treasury, :hoard(:farmers), :saving)
+  realm.folk(:farmers).beliefs[1] = 120
+  realm.year += 1
+  _ = obey(edit realm, :mint(24, 0))
+  expect obey(edit realm, :recall(1)) fails :cannot_replace(9600)
+  _ = obey(edit realm, :melt(0, 400))
+  _ = obey(edit realm, :mint(24, 399))
+  expect obey(edit realm, :recall(1)) == :recalled(800, 800, 0)
+  expect realm.coinage.bullion == 0 and realm.coinage.issues[2].at(:purse(:farmers)) == 800
+}
+
+test "a recall needs a newer issue to pay with" {
+  var realm = Realm.new()
+  expect obey(edit realm, :recall(0)) fails :no_dies
+  _ = obey(edit realm, :mint(20, 0))
+  expect obey(edit realm, :recall(1)) fails :recalls_itself
+  expect obey(edit realm, :recall(2)) fails :no_such_issue
+}

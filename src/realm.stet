@@ -9,6 +9,7 @@ pub table Grievance | words: Str {
   want              | "going without"
   unpaid            | "arrears"
   proclamation      | "proclamation"
+  recall            | "recall"
 }
 
 // One estate's state of mind.
@@ -65,6 +66,13 @@ pub fn Realm.provoke(edit self, estate: Estate, grievance: Grievance, anger: Siz
   edit folk = @folk(estate)
   folk.anger += anger
   folk.grievances.get_or_insert(grievance, 0) += anger
+}
+
+// Angers an estate by the percentage of its money that it's about to lose, which is in halfpence.
+pub fn Realm.resent(edit self, estate: Estate, grievance: Grievance, loss: Size) {
+  if loss == 0 { return }
+  wealth = @coinage.value_at(:purse(estate)) + @coinage.value_at(:hoard(estate))
+  @provoke(estate, grievance, 100 * loss / wealth)
 }
 
 // Returns the position of the issue that was struck in this year of the reign.
