@@ -3,6 +3,7 @@ import unicode
 import ./account
 import ./crown { Deed, Refusal }
 import ./estates { Estate }
+import ./fortune
 import ./realm { Realm }
 import ./wording { issue_name, money, paragraph, pennies, tenths }
 import ./year { reign_years }
@@ -10,6 +11,7 @@ import ./year { reign_years }
 pub fn situation(realm: Realm) -> Text {
   [
     "===== Year {realm.year} of {reign_years} =====",
+    fortune.omen(realm.fortune()),
     treasury(realm),
     roof(realm),
     wages(realm),

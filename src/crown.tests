@@ -1,12 +1,12 @@
 test "melting the treasury and minting it thinner makes more pennies" {
-  var realm = Realm.new()
+  var realm = Realm.new(1)
   expect obey(edit realm, :melt_all) == :melted(900, 21_600)
   expect obey(edit realm, :mint(18, none)) == :minted(1733, 18)
   expect realm.coinage.bullion == 6 and realm.coinage.value_at(:treasury) == 2 * 1733
 }
 
 test "a year has one standard, however often the king mints" {
-  var realm = Realm.new()
+  var realm = Realm.new(1)
   expect obey(edit realm, :mint(20, 100)) == :minted(100, 20)
   expect obey(edit realm, :mint(19, 100)) fails :dies_already_cut(20)
   expect obey(edit realm, :mint(20, 50)) == :minted(50, 20)
@@ -14,7 +14,7 @@ test "a year has one standard, however often the king mints" {
 }
 
 test "the mint can't use silver that it doesn't have" {
-  var realm = Realm.new()
+  var realm = Realm.new(1)
   expect obey(edit realm, :mint(24, 401)) fails :too_little_bullion(400)
   expect obey(edit realm, :melt(0, 901)) fails :too_few_coins(900)
   expect obey(edit realm, :melt(1, none)) fails :no_such_issue
@@ -23,7 +23,7 @@ test "the mint can't use silver that it doesn't have" {
 }
 
 test "wages are paid in the treasury's poorest coins, and never twice" {
-  var realm = Realm.new()
+  var realm = Realm.new(1)
   _ = obey(edit realm, :mint(12, none))
   expect obey(edit realm, :pay(1801)) fails :more_than_owed(1800)
   expect obey(edit realm, :pay(200)) == :paid(200)
@@ -33,7 +33,7 @@ test "wages are paid in the treasury's poorest coins, and never twice" {
 }
 
 test "a short treasury pays what it can" {
-  var realm = Realm.new()
+  var realm = Realm.new(1)
   expect obey(edit realm, :repair(2)) == :repaired(2, 400)
   expect obey(edit realm, :pay(1800)) fails :cannot_afford(1800)
   expect obey(edit realm, :pay(none)) == :paid(1400)
@@ -43,7 +43,7 @@ test "a short treasury pays what it can" {
 }
 
 test "the masons mend as many leaks as there are, or as the king can afford" {
-  var realm = Realm.new()
+  var realm = Realm.new(1)
   expect obey(edit realm, :repair(11)) fails :too_few_leaks(10)
   expect obey(edit realm, :repair(none)) == :repaired(9, 1800)
   _ = obey(edit realm, :mint(24, none))
@@ -52,14 +52,14 @@ test "the masons mend as many leaks as there are, or as the king can afford" {
 }
 
 test "crying a coin up fills the treasury with pence, but not with silver" {
-  var realm = Realm.new()
+  var realm = Realm.new(1)
   expect obey(edit realm, :proclaim(0, 4)) == :proclaimed(0, 4, 24)
   expect realm.coinage.value_at(:treasury) == 3600 and realm.people.all(folk => folk.anger == 0)
   expect obey(edit realm, :melt_all) == :melted(900, 21_600)
 }
 
 test "crying a coin down angers those who hold it, and can't be undone that year" {
-  var realm = Realm.new()
+  var realm = Realm.new(1)
   expect obey(edit realm, :proclaim(0, 2)) fails :same_face(2)
   expect obey(edit realm, :proclaim(1, 1)) fails :no_such_issue
   _ = obey(edit realm, :proclaim(0, 1))
@@ -68,7 +68,7 @@ test "crying a coin down angers those who hold it, and can't be undone that year
 }
 
 test "a recall into thinner coin profits the crown, and drives half the old coin underground" {
-  var realm = Realm.new()
+  var realm = Realm.new(1)
   _ = obey(edit realm, :mint(12, 0))
   expect obey(edit realm, :recall(0)) == :recalled(2450, 2450, 2450)
   expect realm.coinage.bullion == 9600 + 2450 * 12
@@ -79,14 +79,14 @@ test "a recall into thinner coin profits the crown, and drives half the old coin
 }
 
 test "people who are fooled bring everything" {
-  var realm = Realm.new()
+  var realm = Realm.new(1)
   _ = obey(edit realm, :mint(20, 0))
   expect obey(edit realm, :recall(0)) == :recalled(4900, 4900, 0)
   expect realm.people.all(folk => folk.anger == 0)
 }
 
 test "a recall into better coin is paid for with the crown's silver" {
-  var realm = Realm.new()
+  var realm = Realm.new(1)
   _ = obey(edit realm, :mint(12, none))
   realm.coinage.move(1, 800, :treasury, :hoard(:farmers), :saving)
   realm.folk(:farmers).beliefs[1] = 120
@@ -100,7 +100,7 @@ test "a recall into better coin is paid for with the crown's silver" {
 }
 
 test "a recall needs a newer issue to pay with" {
-  var realm = Realm.new()
+  var realm = Realm.new(1)
   expect obey(edit realm, :recall(0)) fails :no_dies
   _ = obey(edit realm, :mint(20, 0))
   expect obey(edit realm, :recall(1)) fails :recalls_itself

@@ -10,9 +10,11 @@ import ./realm { Realm }
 import ./year
 
 // Rule a small kingdom through its mint. Type help in the game for your orders.
-data Options {}
+data Options {
+  seed: u32?,  // replay the reign that has this number
+}
 
-Options is cli.Cli
+Options is cli.Cli { seed as "--seed N" }
 
 // Reports on the year, and returns whether the reign goes on.
 fn end_year(edit realm: Realm) -> Bool {
@@ -56,8 +58,10 @@ fn answer(edit realm: Realm, line: Str) -> Bool {
 }
 
 fn main() -> u8 {
-  _ = cli.read<Options>("bad-penny") catch e { return cli.report(e) }
-  var realm = Realm.new()
+  options = cli.read<Options>("bad-penny") catch e { return cli.report(e) }
+  seed = options.seed else u32(Random.below(100_000))
+  var realm = Realm.new(seed)
+  Console.print("THE KING'S BAD PENNY (reign {seed})\n")
   Console.print(court.situation(realm))
   loop {
     bytes = io.read_stdin_line(system.no_limit) else break

@@ -5,7 +5,7 @@ import server/scenarios { run_command }
 fn play(input: Str) -> Text {
   var output = ""
   scenarios.run(main, autostart: false, () => {
-    run = run_command("", input: input)
+    run = run_command("--seed 1", input: input)
     expect run.exit_code == 0 and run.stderr == ""
     output = run.stdout
   })
@@ -26,7 +26,7 @@ test "mistakes and refusals are explained, and change nothing" with scenarios {
   output = play("mint 30\n\nmelt old 901\nlook\n")
   expect output.contains("A penny holds from 1 to 24 grains")
   expect output.contains("The treasury has only 900 pennies of that issue.")
-  expect output.count(court.situation(Realm.new())) == 2
+  expect output.count(court.situation(Realm.new(1))) == 2
 }
 
 test "nothing is obeyed after quit" with scenarios {

@@ -43,7 +43,8 @@ pub fn trade_abroad(edit realm: Realm) {
   wool = opinion.cost(wool_fleet_pence, merchants.price)
   assayed = payments.true_beliefs(realm.coinage)
   _ = payments.pay(edit realm.coinage, assayed, :abroad, :purse(:merchants), wool, :trade)
-  realm.coinage.import_bars(min(toll_grains, realm.coinage.bars_abroad))
+  toll = toll_grains * realm.fortune().toll / 100
+  realm.coinage.import_bars(min(toll, realm.coinage.bars_abroad))
 
   budget = realm.coinage.value_at(:purse(:merchants)) * imports_percent / 100
   grains = budget * full_weight * 100 / (penny * merchants.price)
@@ -52,12 +53,13 @@ pub fn trade_abroad(edit realm: Realm) {
 
 // People only learn about coins that they hold, or that passed through their hands this year.
 pub fn discover(edit realm: Realm) {
+  scrutiny = realm.fortune().scrutiny
   for estate in Estate.all {
     for id, issue in realm.coinage.issues {
       held = issue.at(:purse(estate)) + issue.at(:hoard(estate))
       if held == 0 and realm.coinage.received(id, :purse(estate)) == 0 { continue }
       edit belief = realm.people[Int(estate)].beliefs[id]
-      belief = opinion.learn(belief, issue.grains, estate.shrewdness)
+      belief = opinion.learn(belief, issue.grains, estate.shrewdness + scrutiny)
     }
   }
 }
@@ -66,7 +68,7 @@ pub fn discover(edit realm: Realm) {
 // to buy. Only the merchants' duty rises with prices.
 fn tax_due(realm: Realm, estate: Estate) -> Size {
   match estate {
-    :farmers => opinion.cost(600, 100)
+    :farmers => opinion.cost(600 * realm.fortune().rent / 100, 100)
     :merchants => opinion.cost(400, realm.folk(:merchants).price)
     :soldiers => opinion.cost(50, 100)
   }

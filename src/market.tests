@@ -2,7 +2,7 @@ import ./coinage { Grains }
 
 // The first year, in which the king has put 400 new pennies in the soldiers' purses.
 fn realm_with_new_pennies(grains: Grains) -> Realm {
-  var realm = Realm.new()
+  var realm = Realm.new(1)
   id = realm.open_issue(grains)
   realm.coinage.strike(id, 400)
   realm.coinage.move(id, 400, :treasury, :purse(:soldiers), :trade)
@@ -36,7 +36,7 @@ test "prices rise when the cheating is discovered, and not before" {
 }
 
 test "nobody learns about coins that never leave the treasury" {
-  var realm = Realm.new()
+  var realm = Realm.new(1)
   id = realm.open_issue(20)
   realm.coinage.strike(id, 400)
   trade(edit realm)
@@ -62,7 +62,7 @@ test "nobody hoards while every penny is honest, and old hoards come out" {
 }
 
 test "people dig up only what their purse lacks" {
-  var realm = Realm.new()
+  var realm = Realm.new(1)
   realm.coinage.move(0, 1500, :purse(:farmers), :hoard(:farmers), :saving)
   collect_taxes(edit realm)
   expect realm.coinage.issues[0].at(:purse(:farmers)) == 0
@@ -88,7 +88,7 @@ test "a rise in prices angers the buyers, and a fall doesn't" {
 }
 
 test "people who can't buy what they need are angry" {
-  var realm = Realm.new()
+  var realm = Realm.new(1)
   trade(edit realm)
   expect realm.folk(:soldiers).anger == 6 + 25  // They lack 150d of their bread, and all their ale.
   expect realm.folk(:farmers).anger == 0

@@ -2,6 +2,7 @@
 import ./account
 import ./coinage { Coinage, Grains, full_weight }
 import ./estates { Estate }
+import ./fortune { Fortune }
 import ./opinion { Belief, Price }
 
 pub table Grievance | words: Str {
@@ -27,6 +28,7 @@ pub fn Folk.cool_down(edit self) {
 
 pub data Realm {
   year: Size,
+  fortunes: List<Fortune>,
   coinage: Coinage,
   people: [Folk; 3],
   leaks: Size = 10,
@@ -36,7 +38,7 @@ pub data Realm {
 }
 
 // The realm on the day of the coronation, when every penny is honest.
-pub fn Realm.new() -> Realm {
+pub fn Realm.new(seed: u32) -> Realm {
   var money = Coinage.new()
   money.import_bars(7200 * full_weight)
   id = money.cut_dies(0, full_weight)
@@ -48,13 +50,23 @@ pub fn Realm.new() -> Realm {
   money.clear_journal()
 
   trusting = Folk { beliefs: [opinion.truth(full_weight)] }
-  var realm = Realm { year: 1, coinage: money, people: [trusting, trusting, trusting] }
+  var realm = Realm {
+    year: 1,
+    fortunes: fortune.deal(seed),
+    coinage: money,
+    people: [trusting, trusting, trusting],
+  }
+
   realm.wages_owed = realm.wages()
   realm
 }
 
+pub fn Realm.fortune(self) -> Fortune { @fortunes[@year - 1] }
+
 // What the soldiers ask for this year's service, in halfpence.
-pub fn Realm.wages(self) -> Size { opinion.cost(900, @folk(:soldiers).price) }
+pub fn Realm.wages(self) -> Size {
+  opinion.cost(900 * @fortune().wages / 100, @folk(:soldiers).price)
+}
 
 // What the merchants ask for the lead and slate to mend one leak, in halfpence.
 pub fn Realm.repair_cost(self) -> Size { opinion.cost(100, @folk(:merchants).price) }

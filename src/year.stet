@@ -23,7 +23,7 @@ pub fn pass(edit realm: Realm) -> Ending? {
   market.set_prices(edit realm)
   realm.accounts.append(account.draw_up(realm.coinage, realm.year))
   realm.coinage.clear_journal()
-  realm.leaks += new_leaks(realm.leaks)
+  realm.leaks += new_leaks(realm)
   if ending(realm) is some(end) { return end }
 
   realm.year += 1
@@ -33,7 +33,7 @@ pub fn pass(edit realm: Realm) -> Ending? {
 }
 
 // Wet timber rots, so leaks breed more leaks.
-fn new_leaks(leaks: Size) -> Size { 2 + leaks / 4 }
+fn new_leaks(realm: Realm) -> Size { realm.fortune().leaks + realm.leaks / 4 }
 
 // A disaster in the last year still counts.
 fn ending(realm: Realm) -> Ending? {
