@@ -44,10 +44,10 @@ test "a short treasury pays what it can" {
 
 test "the masons mend as many leaks as there are, or as the king can afford" {
   var realm = Realm.new(1)
-  expect obey(edit realm, :repair(11)) fails :too_few_leaks(10)
+  expect obey(edit realm, :repair(12)) fails :too_few_leaks(11)
   expect obey(edit realm, :repair(none)) == :repaired(9, 1800)
   _ = obey(edit realm, :mint(24, none))
-  expect obey(edit realm, :repair(none)) == :repaired(1, 200)
+  expect obey(edit realm, :repair(none)) == :repaired(2, 400)
   expect obey(edit realm, :repair(none)) fails :too_few_leaks(0)
 }
 
@@ -74,13 +74,21 @@ test "a recall into thinner coin profits the crown, and drives half the old coin
   expect realm.coinage.bullion == 9600 + 2450 * 12
   expect realm.coinage.issues.map(issue => issue.at(:hoard(:farmers))) == [1000, 0]
   expect realm.coinage.issues.map(issue => issue.at(:purse(:farmers))) == [0, 1000]
-  expect realm.folk(:farmers).anger == 8  // They think that half their money lost a sixth.
+  expect realm.folk(:farmers).anger == 15 + 20  // Half their money seems to lose 2/5 of its silver.
   expect obey(edit realm, :recall(0)) fails :nothing_to_recall
 }
 
-test "people who are fooled bring everything" {
+test "a recall shows up a cheat that would have passed in the market" {
   var realm = Realm.new(1)
   _ = obey(edit realm, :mint(20, 0))
+  expect realm.people.all(folk => folk.beliefs[1] == 240)
+  expect obey(edit realm, :recall(0)) == :recalled(2450, 2450, 2450)
+  expect realm.people.all(folk => folk.beliefs[1] == 210)
+}
+
+test "people who lose nothing bring everything" {
+  var realm = Realm.new(1)
+  _ = obey(edit realm, :mint(24, 0))
   expect obey(edit realm, :recall(0)) == :recalled(4900, 4900, 0)
   expect realm.people.all(folk => folk.anger == 0)
 }

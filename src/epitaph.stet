@@ -30,7 +30,7 @@ fn judgment(realm: Realm) -> Text {
   coin = 50 * min(standard(realm), 10 * full_weight) / (10 * full_weight)
   roof = 25 * (fatal_leaks - realm.leaks) / fatal_leaks
   peace = 25 * (fatal_anger - anger) / fatal_anger
-  name = epithet(standard(realm) >= 180, realm.leaks < 10, anger < 30)
+  name = epithet(standard(realm) >= 210, realm.leaks < 10, anger < 30)
   "You die in your bed, and the chroniclers call you Osric {name}. They give you {coin} of 50 for "
     + "the coin, {roof} of 25 for the roof and {peace} of 25 for the peace: {coin + roof + peace} in all."
 }

@@ -1,14 +1,14 @@
 // What each year brings. The king is told at its start, so he can plan around it.
 import random
 
-// `years` is how often it comes after the first year. `leaks` is how many the weather opens, and
+// `years` is how often it comes after the opening years. `leaks` is how many the weather opens, and
 // `scrutiny` is added to everyone's shrewdness. The other columns are percentages of the usual.
 pub table Fortune | years: Size | leaks: Size | wages: Size | rent: Size | toll: Size
     | scrutiny: Size {
   calm      | 3 | 2 | 100 | 100 | 100 | 0
-  gales     | 2 | 5 | 100 | 100 | 100 | 0
+  gales     | 1 | 5 | 100 | 100 | 100 | 0
   drought   | 1 | 0 | 100 | 70  | 100 | 0
-  raiders   | 2 | 2 | 150 | 100 | 100 | 0
+  raiders   | 1 | 2 | 150 | 100 | 100 | 0
   plenty    | 2 | 2 | 100 | 140 | 100 | 0
   pirates   | 1 | 2 | 100 | 100 | 0   | 0
   wool_boom | 1 | 2 | 100 | 100 | 400 | 0
@@ -26,10 +26,13 @@ pub table omen(fortune: Fortune) -> Str {
   :assayer   => "A Lombard is touring the fairs with his scales. Cheats will be found out."
 }
 
-// Returns a fortune for each year. Every reign has the same ones, and the seed decides their order.
+// Every reign starts badly, since an early windfall would spare the king any reason to cheat.
+const opening: List<Fortune> = [:calm, :raiders, :gales]
+
+// Returns a fortune for each year. Every reign has the same ones, in an order set by the seed.
 pub fn deal(seed: u32) -> List<Fortune> {
   var later = Fortune.all.flat_map(fortune => List.filled(fortune.years, fortune))
   var rng = random.new(seed)
   rng.shuffle(edit later)
-  [Fortune.calm] + later
+  opening + later
 }

@@ -68,8 +68,8 @@ pub fn discover(edit realm: Realm) {
 // to buy. Only the merchants' duty rises with prices.
 fn tax_due(realm: Realm, estate: Estate) -> Size {
   match estate {
-    :farmers => opinion.cost(600 * realm.fortune().rent / 100, 100)
-    :merchants => opinion.cost(400, realm.folk(:merchants).price)
+    :farmers => opinion.cost(700 * realm.fortune().rent / 100, 100)
+    :merchants => opinion.cost(450, realm.folk(:merchants).price)
     :soldiers => opinion.cost(50, 100)
   }
 }

@@ -66,7 +66,7 @@ test "people dig up only what their purse lacks" {
   realm.coinage.move(0, 1500, :purse(:farmers), :hoard(:farmers), :saving)
   collect_taxes(edit realm)
   expect realm.coinage.issues[0].at(:purse(:farmers)) == 0
-  expect realm.coinage.issues[0].at(:hoard(:farmers)) == 1400
+  expect realm.coinage.issues[0].at(:hoard(:farmers)) == 1300
 }
 
 test "good pennies sail, and bad ones come home" {

@@ -4,7 +4,7 @@ import ./estates { Estate }
 
 pub type Belief = Int where 10 <= it <= 10 * full_weight  // Tenths of a grain in one coin.
 pub type Worth = Int where 30 <= it <= 2880               // Sixtieths of a grain for each 1d.
-pub type Price = Int where 50 <= it <= 4800               // A percentage of the coronation's price.
+pub type Price = Int where 100 <= it <= 4800              // A percentage of the coronation's price.
 
 pub fn truth(grains: Grains) -> Belief { 10 * grains }
 
@@ -43,8 +43,10 @@ pub fn learn(belief: Belief, grains: Grains, percent: Size) -> Belief {
 }
 
 // Sellers move their price halfway to the one that would bring in as much silver as it used to.
+// They never go below the coronation's price. If they did, a king could halve his wage bill for
+// good by crying the coin down, while his rents stayed the same.
 pub fn reprice(price: Price, takings: Worth) -> Price {
-  spec fair = 144_000 / takings
+  spec fair = max(144_000 / takings, 100)
   claim if price < fair {
     price < result <= fair
   } else if price > fair {
@@ -56,7 +58,7 @@ pub fn reprice(price: Price, takings: Worth) -> Price {
   // Pennies that are believed honest never push a price above the coronation's.
   claim if takings >= 1440 { result <= max(price, 100) }
 
-  approach(price, 100 * worth(truth(full_weight), penny) / takings, 50)
+  approach(price, max(100 * worth(truth(full_weight), penny) / takings, 100), 50)
 }
 
 // What something costs now, in halfpence, if it cost `pence` at the coronation.

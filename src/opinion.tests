@@ -22,3 +22,7 @@ test "prices double once half the silver is known to be gone" {
 }
 
 expect worth(240, 4) == worth(120, penny)
+
+test "a coin that's cried down doesn't bring prices below the coronation's" {
+  expect reprice(100, worth(240, 1)) == 100 and reprice(200, worth(240, 1)) == 150
+}

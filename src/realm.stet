@@ -31,7 +31,7 @@ pub data Realm {
   fortunes: List<Fortune>,
   coinage: Coinage,
   people: [Folk; 3],
-  leaks: Size = 10,
+  leaks: Size = 11,
   wages_owed: Size = 0,               // In halfpence, with any arrears.
   has_proclaimed: Bool = false,       // The heralds ride out only once a year.
   accounts: List<account.Line> = [],  // The lines of every year that has ended.

@@ -1,27 +1,33 @@
 // A recall is a recoinage: the old coins are melted, and their owners are given new ones of the
 // same proclaimed value.
 import ./estates { Estate }
-import ./opinion
+import ./opinion { Belief }
 import ./realm { Realm }
 
-// How one estate meets a recall. All but `believed_loss`, which is in halfpence, are counts of
-// coins.
+const wariness = 75  // The percentage of their error about the new coin that a recall corrects.
+const bailiff_anger = 15  // For having their houses searched, besides what they lose.
+
+// How one estate meets a recall.
 data Response {
   estate: Estate,
+  belief: Belief,  // In the new coin, after a close look.
+  is_willing: Bool,
   from_purse: Size,
   from_hoard: Size,
   hidden: Size,
   replacements: Size,
-  believed_loss: Size,
+  believed_loss: Size,  // In halfpence.
 }
 
-// People who think that they gain bring everything, even out of the ground. From the others, the
-// bailiffs get half of what's in their purses, and the rest is buried.
+// People look hard at what they're offered. Those who think it no worse bring everything, even out
+// of the ground. From the others the bailiffs get half of what's in their purses, and the rest is
+// buried.
 fn respond(realm: Realm, estate: Estate, old_id: Size, new_id: Size) -> Response {
   recalled = realm.coinage.issues[old_id]
-  new_face = realm.coinage.issues[new_id].face
+  new = realm.coinage.issues[new_id]
+  belief = opinion.learn(realm.folk(estate).beliefs[new_id], new.grains, wariness)
   given = opinion.worth(realm.folk(estate).beliefs[old_id], recalled.face)
-  offered = opinion.worth(realm.folk(estate).beliefs[new_id], new_face)
+  offered = opinion.worth(belief, new.face)
   is_willing = offered >= given
 
   in_purse = recalled.at(:purse(estate))
@@ -30,10 +36,12 @@ fn respond(realm: Realm, estate: Estate, old_id: Size, new_id: Size) -> Response
   value = (from_purse + from_hoard) * recalled.face
   Response {
     estate,
+    belief,
+    is_willing,
     from_purse,
     from_hoard,
     hidden: in_purse - from_purse,
-    replacements: value.ceil_div(new_face),
+    replacements: value.ceil_div(new.face),
     believed_loss: value * max(given - offered, 0) / given,
   }
 }
@@ -66,7 +74,12 @@ pub fn Plan.carry_out(self, edit realm: Realm) {
 
   for response in @responses {
     estate = response.estate
+    realm.folk(estate).beliefs[@new_id] = response.belief
     realm.resent(estate, :recall, response.believed_loss)
+    if not response.is_willing and response.from_purse > 0 {
+      realm.provoke(estate, :recall, bailiff_anger)
+    }
+
     realm.coinage.move(@old_id, response.from_purse, :purse(estate), :treasury, :recall)
     realm.coinage.move(@old_id, response.from_hoard, :hoard(estate), :treasury, :recall)
     realm.coinage.move(@old_id, response.hidden, :purse(estate), :hoard(estate), :saving)

@@ -8,7 +8,7 @@ fn realm_where_every_year_is(fortune: Fortune) -> Realm {
 test "unpaid wages are carried over, and unmended leaks spread" {
   var realm = realm_where_every_year_is(:calm)
   expect pass(edit realm) is none
-  expect realm.year == 2 and realm.wages_owed == 3600 and realm.leaks == 14
+  expect realm.year == 2 and realm.wages_owed == 3600 and realm.leaks == 15
 }
 
 test "soldiers who go two years unpaid mutiny" {
@@ -50,10 +50,38 @@ test "each fortune does what its omen says" {
   funds = calm.coinage.value_at(:treasury)
   expect after_a_year_of(:gales).leaks == calm.leaks + 3
   expect after_a_year_of(:drought).leaks == calm.leaks - 2
-  expect after_a_year_of(:drought).coinage.value_at(:treasury) == funds - 360
-  expect after_a_year_of(:plenty).coinage.value_at(:treasury) == funds + 480
+  expect after_a_year_of(:drought).coinage.value_at(:treasury) == funds - 420
+  expect after_a_year_of(:plenty).coinage.value_at(:treasury) == funds + 560
   expect after_a_year_of(:raiders).wages_owed == calm.wages_owed * 3 / 2
   expect after_a_year_of(:pirates).coinage.bullion == 0
   expect after_a_year_of(:wool_boom).coinage.bullion == 4 * calm.coinage.bullion
   expect after_a_year_of(:assayer).folk(:farmers).beliefs[1] == 216
+}
+
+// Plays a reign in which the whole treasury is recoined each year, at a standard that starts at
+// `first` and loses a grain every `years_per_grain` years.
+fn recoin_yearly(seed: u32, first: Int, years_per_grain: Int) -> Ending {
+  var realm = Realm.new(seed)
+  loop {
+    grains = first - realm.year / years_per_grain
+    orders: List<crown.Order> = [:melt_all, :mint(grains, none), :pay(none), :repair(none)]
+    for order in orders {
+      _ = crown.obey(edit realm, order) catch _ { continue }
+    }
+
+    if pass(edit realm) is some(end) { return end }
+  }
+}
+
+// Out of 50 reigns.
+fn survivors(first: Int, years_per_grain: Int) -> Int {
+  List
+    .filled_by(50, seed => recoin_yearly(u32(seed), first, years_per_grain))
+    .count(end => end == :old_age)
+}
+
+test "plain honesty loses the roof, greed loses the people, and a careful cheat usually lasts" {
+  expect survivors(24, 100) <= 5
+  expect recoin_yearly(1, 1, 100) is :uprising(_)
+  expect survivors(20, 2) >= 35
 }
