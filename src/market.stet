@@ -33,11 +33,13 @@ pub fn trade(edit realm: Realm) {
 }
 
 const wool_fleet_pence = 600
-const imports_percent = 20  // The part of their purse that the merchants spend abroad.
+const imports_percent = 14  // The part of their purse that the merchants spend abroad by weight.
+const fair_percent = 8      // The part that they spend at the border fair, where nobody has scales.
 const toll_grains = 2400
 
 // Foreigners buy wool with the worst of the realm's coins that they hold, and pay the crown's toll
-// in bars. Then the merchants buy wine and spices from them, by weight of silver.
+// in bars. Then the merchants buy wine from them by weight, and pass off what they can at the
+// border fair, which is how a bad penny gets abroad.
 pub fn trade_abroad(edit realm: Realm) {
   merchants = realm.folk(:merchants)
   wool = opinion.cost(wool_fleet_pence, merchants.price)
@@ -49,6 +51,8 @@ pub fn trade_abroad(edit realm: Realm) {
   budget = realm.coinage.value_at(:purse(:merchants)) * imports_percent / 100
   grains = budget * full_weight * 100 / (penny * merchants.price)
   payments.pay_by_weight(edit realm.coinage, merchants.beliefs, :purse(:merchants), grains)
+  at_fair = realm.coinage.value_at(:purse(:merchants)) * fair_percent / 100
+  _ = spend(edit realm, :merchants, :abroad, at_fair, :trade)
 }
 
 // People only learn about coins that they hold, or that passed through their hands this year.

@@ -69,12 +69,13 @@ test "people dig up only what their purse lacks" {
   expect realm.coinage.issues[0].at(:hoard(:farmers)) == 1300
 }
 
-test "good pennies sail, and bad ones come home" {
+test "good pennies sail by weight, and bad ones come home before some are passed off again" {
   var realm = realm_with_new_pennies(12)
   realm.coinage.move(1, 400, :purse(:soldiers), :abroad, :trade)
   trade_abroad(edit realm)
-  expect realm.coinage.issues[1].at(:abroad) == 0
-  expect realm.coinage.issues[0].at(:abroad) == 1000 - 200 + 620
+  expect realm.coinage.received(1, :purse(:merchants)) == 400
+  expect realm.coinage.issues[1].at(:abroad) == 213  // 8% of the 2,666d left, rounded down.
+  expect realm.coinage.issues[0].at(:abroad) == 1000 - 200 + 434
   expect realm.coinage.bullion == 9600 - 400 * 12 + 2400
 }
 
