@@ -1,13 +1,14 @@
 // The annual account, which follows each issue into hoards, abroad and home again.
 import unicode
-import ./coinage { Coinage, Issue, Step }
+import ./coinage { Coinage, Grains, Issue, Step }
 import ./estates { Estate }
-import ./wording { issue_name }
+import ./wording { issue_name, paragraph, pennies, tenths }
 
 // Where an issue's coins lay at the end of a year, and how many moved during it.
 pub data Line {
   year: Size,
   issue_year: Size,
+  grains: Grains,
   treasury: Int,
   purses: Int,
   hoards: Int,
@@ -25,6 +26,7 @@ fn line_for(money: Coinage, year: Size, id: Size, issue: Issue) -> Line {
   Line {
     year,
     issue_year: issue.year,
+    grains: issue.grains,
     treasury: issue.at(:treasury),
     purses: Estate.all.sum(estate => issue.at(:purse(estate))),
     hoards: Estate.all.sum(estate => issue.at(:hoard(estate))),
@@ -95,6 +97,31 @@ fn tabulate(heading: Str, lines: [Line], label: fn(Line) -> Text) -> Text {
 
 fn cell(coins: Int) -> Text {
   if coins == 0 { "." } else { "{coins}" }
+}
+
+// The average silver in some of the coins that the lines count, or none if there are none.
+fn average_grains(lines: [Line], count: fn(Line) -> Int) -> Text? {
+  coins = lines.sum(count)
+  if coins == 0 {
+    none
+  } else {
+    tenths(10 * lines.sum(line => count(line) * line.grains) / coins)
+  }
+}
+
+// The moral of one year's lines: what the crown was given, and what was kept from it.
+pub fn remarks(lines: [Line]) -> Text {
+  var text = if average_grains(lines, line => line.taxes) is some(grains) {
+    "The taxes came as {pennies(lines.sum(line => line.taxes))}, averaging {grains} grains."
+  } else {
+    "No taxes came in."
+  }
+
+  if average_grains(lines, line => line.hoards) is some(grains) {
+    text += " Under the floorboards: {pennies(lines.sum(line => line.hoards))}, averaging {grains}."
+  }
+
+  paragraph(text)
 }
 
 // Adds up the silver as it really lies, so that the player can see that none is missing.

@@ -34,3 +34,14 @@ test "an issue leaves the account the year after its last coin is melted" {
   money.clear_journal()
   expect draw_up(money, 2).is_empty()
 }
+
+test "the remarks compare the taxes with the hoards" {
+  var money = travelled()
+  id = money.cut_dies(4, 9)
+  money.strike(id, 14)
+  money.move(id, 14, :treasury, :purse(:farmers), :trade)
+  money.move(id, 14, :purse(:farmers), :treasury, :tax)
+  expect remarks(draw_up(money, 4)).replace("\n", " ")
+    == "The taxes came as 21 pennies, averaging 12.0 grains. Under the floorboards: 260 pennies, averaging 18.0."
+  expect remarks([]) == "No taxes came in."
+}

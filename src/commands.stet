@@ -27,7 +27,9 @@ pub const help_text = """
   follow ISSUE           follow one issue through every year's account
   coins                  see what's in each issue, and what people think is
   quit                   abdicate
-  Leave out an amount in brackets to do as much as you can.
+  Leave out an amount in brackets to do as much as you can. The year's first
+  order to mint fixes its silver. A recall melts the coins that come in, and
+  you keep or make up the difference. You always spend your poorest coins first.
   """
 
 // Commas are ignored, since the game prints its own numbers with them.

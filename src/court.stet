@@ -1,12 +1,28 @@
 // What the king is told while he gives his orders.
 import unicode
 import ./account
+import ./coinage { Issue, penny }
 import ./crown { Deed, Refusal }
 import ./estates { Estate }
 import ./fortune
 import ./realm { Realm }
 import ./wording { issue_name, money, paragraph, pennies, tenths }
-import ./year { reign_years }
+import ./year { fatal_anger, fatal_leaks, reign_years }
+
+pub fn introduction(seed: u32) -> Text {
+  paragraphs = [
+    "THE KING'S BAD PENNY (reign {seed})",
+    "You are King Osric. Your father left you an honest penny, with 24 grains of silver in it, "
+      + "and a roof with rather a lot of sky in it. The taxes will barely pay the soldiers. But "
+      + "you own the mint, and who would miss a few grains?",
+    "Survive {reign_years} years. Leaks breed leaks, and the roof falls in at {fatal_leaks}. "
+      + "Anyone who ends a year with {fatal_anger} anger will depose you. History will judge the "
+      + "coin that you leave.",
+    "You might begin with these, one to a line: melt all, mint 18, pay, repair, next.",
+  ]
+
+  paragraphs.map(text => paragraph(text)).join("\n\n") + "\n"
+}
 
 pub fn situation(realm: Realm) -> Text {
   [
@@ -16,6 +32,7 @@ pub fn situation(realm: Realm) -> Text {
     roof(realm),
     wages(realm),
     people(realm),
+    "Your orders, sire? (help lists them, and next ends the year)",
   ].join("\n")
 }
 
@@ -34,7 +51,8 @@ fn roof(realm: Realm) -> Text {
 
 fn wages(realm: Realm) -> Text {
   arrears = realm.wages_owed - realm.wages()
-  "Wages: {money(realm.wages_owed)} owed{if arrears > 0 { ", with {money(arrears)} of arrears" } else { "" }}."
+  overdue = if arrears > 0 { ", including {money(arrears)} of arrears" } else { "" }
+  "Wages: {money(realm.wages_owed)} owed{overdue}."
 }
 
 table mood(anger: Size) -> Str {
@@ -56,16 +74,19 @@ pub fn people(realm: Realm) -> Text {
   unicode.format_table(rows, [:left, :right, :right]).trim_end()
 }
 
+fn stack(issue: Issue) -> Text {
+  proclaimed = if issue.face == penny { "" } else { " at {money(issue.face)}" }
+  "{issue.at(:treasury).with_commas()} {issue_name(issue.year)} ({issue.grains}gr{proclaimed})"
+}
+
 fn treasury(realm: Realm) -> Text {
-  stacks = realm.coinage.issues
-    .filter(issue => issue.at(:treasury) > 0)
-    .map(issue => "{issue.at(:treasury).with_commas()} {issue_name(issue.year)} ({issue.grains}gr)")
-  contents = if stacks.is_empty() { "" } else { " in coin: {stacks.join(", ")}" }
+  stacks = realm.coinage.issues.filter(issue => issue.at(:treasury) > 0).map(issue => stack(issue))
+  contents = if stacks.is_empty() { "" } else { ", as {stacks.join(", ")}" }
   paragraph("Treasury: {money(realm.coinage.value_at(:treasury))}{contents}.")
     + "\nBullion: {realm.coinage.bullion.with_noun("grain")}."
 }
 
-// Says what was done, and what the crown has left.
+// Says what was done, what the crown has left, and how the people took an order that touches them.
 pub fn confirm(deed: Deed, realm: Realm) -> Text {
   done = match deed {
     :minted(0, grains) => "The dies are cut for {grains.with_noun("grain")}, but nothing is struck."
@@ -73,7 +94,8 @@ pub fn confirm(deed: Deed, realm: Realm) -> Text {
     :melted(coins, grains) => "You melt {pennies(coins)} down to {grains.with_noun("grain")}."
     :paid(halfpence) =>
       "The soldiers take {money(halfpence)}, and are owed {money(realm.wages_owed)}."
-    :repaired(leaks, halfpence) => "The masons mend {leaks.with_noun("leak")} for {money(halfpence)}, which leaves {realm.leaks}."
+    :repaired(leaks, halfpence) =>
+      "The masons mend {leaks.with_noun("leak")} for {money(halfpence)}, leaving {realm.leaks}."
     :proclaimed(year, face, grains) =>
       "The heralds cry the {issue_name(year)} penny at {money(face)}. "
         + "It still holds {grains.with_noun("grain")}."
@@ -84,12 +106,20 @@ pub fn confirm(deed: Deed, realm: Realm) -> Text {
         " Another {pennies(hidden)} can't be found, and the gardens look freshly dug."
       }
 
-      "The mint takes in {pennies(handed_in)}, and gives back {replacements.with_commas()} of this year's.{bailiffs}"
+      "The mint takes in {pennies(handed_in)}, and gives back {replacements.with_commas()} of "
+        + "this year's.{bailiffs}"
     }
   }
 
   coin = money(realm.coinage.value_at(:treasury))
-  "{paragraph(done)}\n  (Treasury {coin}, bullion {realm.coinage.bullion.with_noun("grain")}.)"
+  left = "  (Treasury {coin}, bullion {realm.coinage.bullion.with_noun("grain")}.)"
+  reaction = if deed is :recalled(_, _, _) | :proclaimed(_, _, _) {
+    "\n{people(realm)}"
+  } else {
+    ""
+  }
+
+  "{paragraph(done)}\n{left}{reaction}"
 }
 
 pub fn refuse(refusal: Refusal) -> Text {
@@ -105,7 +135,8 @@ pub fn refuse(refusal: Refusal) -> Text {
     :more_than_owed(halfpence) => "The soldiers are owed only {money(halfpence)}."
     :already_proclaimed => "The heralds are hoarse. There's one proclamation a year."
     :same_face(face) => "That issue already passes for {money(face)}."
-    :no_dies => "A recall is paid in this year's pennies, so mint first. To cut the dies alone, mint no coins: mint 22 0"
+    :no_dies => "A recall is paid in this year's pennies, so mint first. To cut the dies alone, "
+      + "mint no coins: mint 22 0"
     :recalls_itself => "This year's pennies are what a recall is paid in. Name an older issue."
     :nothing_to_recall => "Nobody will admit to having any."
     :cannot_replace(grains) =>
@@ -123,6 +154,7 @@ pub fn annual_account(realm: Realm) -> Text {
     "The account for year {last.year}, in coins:",
     account.by_issue(lines),
     account.silver(realm.coinage),
+    account.remarks(lines),
   ].join("\n")
 }
 

@@ -51,7 +51,10 @@ fn answer(edit realm: Realm, line: Str) -> Bool {
     :account => Console.print(court.annual_account(realm))
     :follow(issue_year) => Console.print(court.history(realm, issue_year))
     :help => Console.print(commands.help_text)
-    :quit => return false
+    :quit => {
+      Console.print("You abdicate, and take up beekeeping.")
+      return false
+    }
   }
 
   true
@@ -61,7 +64,7 @@ fn main() -> u8 {
   options = cli.read<Options>("bad-penny") catch e { return cli.report(e) }
   seed = options.seed else u32(Random.below(100_000))
   var realm = Realm.new(seed)
-  Console.print("THE KING'S BAD PENNY (reign {seed})\n")
+  Console.print(court.introduction(seed))
   Console.print(court.situation(realm))
   loop {
     bytes = io.read_stdin_line(system.no_limit) else break

@@ -54,3 +54,21 @@ test "a coin's proclaimed value, real silver and reputation are three things" wi
     y1      1.5d      16     24.0       20.0      22.0
     """)
 }
+
+test "the treasury shows a coin's value once it's been proclaimed" with scenarios {
+  expect play("mint 16\nproclaim y1 1.5\nlook\n")
+    .contains("Treasury: 1,800d, as 900 old (24gr), 600 y1 (16gr at 1.5d).")
+}
+
+test "a whole reign fits in 80 columns, and the seed replays it" with scenarios {
+  years = List.filled_by(15, year => "melt all\nmint {20 - (year + 1) / 2}\npay\nrepair\nnext\n")
+  input = "help\n" + years.join("coins\nfollow old\n")
+  output = play(input)
+  expect output.contains("You die in your bed")
+  expect output.lines().filter(line => line.size > 80).is_empty()
+  expect output == play(input)
+}
+
+test "the people's reaction to a recall is shown at once" with scenarios {
+  expect play("mint 12 0\nrecall old\n").contains("35  grumbling (recall +35)")
+}
