@@ -24,3 +24,11 @@ test "a coin can be proclaimed at a halfpenny to twopence" {
   expect parse("proclaim y2 2d") == :order(:proclaim(2, 4))
   expect parse(each("proclaim old", "proclaim old 0", "proclaim old 2.5")) fails :face
 }
+
+test "any amount or issue is either read or named as a mistake" (word: Text) {
+  line = each("mint", "mint 9", "melt", "pay", "repair", "recall", "proclaim old") + " " + word
+  _ = parse(line) catch mistake {
+    expect not mistake.advice.is_empty()
+    return
+  }
+}

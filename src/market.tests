@@ -94,3 +94,12 @@ test "people who can't buy what they need are angry" {
   expect realm.folk(:soldiers).anger == 6 + 25  // They lack 150d of their bread, and all their ale.
   expect realm.folk(:farmers).anger == 0
 }
+
+test "each estate goes by its own beliefs" {
+  var realm = realm_with_new_pennies(12)
+  realm.coinage.move(1, 100, :purse(:soldiers), :purse(:farmers), :trade)
+  realm.coinage.move(1, 200, :purse(:soldiers), :purse(:merchants), :trade)
+  realm.folk(:farmers).beliefs = [200, 240]  // They've got it backward.
+  collect_taxes(edit realm)
+  expect Estate.all.map(estate => realm.coinage.issues[1].at(:purse(estate))) == [100, 0, 50]
+}

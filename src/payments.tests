@@ -51,3 +51,21 @@ test "foreigners count the real silver, whatever the payer believes" {
   pay_by_weight(edit money, [150, 200], purse, 1440)
   expect counts(money, :abroad) == [10, 100]
 }
+
+test "the payee gets what's due, to within a coin, or all that there is" (
+  issues: [(coinage.Face, Belief); 3],
+  amount: u16,
+) {
+  var money = farmers_with([24, 18, 12])
+  for id, issue in issues { money.proclaim(id, issue.0) }
+  due = Int(amount) % 1300
+  had = money.value_at(purse)
+  unpaid = pay(edit money, issues.map(issue => issue.1), purse, :treasury, due, :tax)
+  paid = money.value_at(:treasury)
+  expect paid + money.value_at(purse) == had
+  expect if due > had {
+    paid == had and unpaid == due - had
+  } else {
+    unpaid == 0 and 0 <= paid - due < 4
+  }
+}

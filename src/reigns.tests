@@ -1,0 +1,110 @@
+// Plays whole reigns of arbitrary orders, and checks the rules of NOTES.md after every step.
+import ./account { Line }
+import ./coinage { Face, Grains, Place }
+import ./court
+import ./crown { Order }
+import ./epitaph
+import ./estates { Estate }
+import ./realm { Realm }
+import ./year
+
+// An order that names its issue by how many years ago it was struck, so that it usually exists.
+type Whim =
+  | mint(Grains, u16?)
+  | melt(age: u8, u8?)
+  | melt_all
+  | pay(u16?)
+  | repair
+  | proclaim(age: u8, Face)
+  | recall(age: u8)
+
+fn order_for(whim: Whim, realm: Realm) -> Order {
+  years = realm.coinage.issues.map(issue => issue.year).reversed()
+  match whim {
+    :mint(grains, coins) => :mint(grains, coins.map(count => count))
+    :melt(age, coins) => :melt(years[age % years.size], coins.map(count => count))
+    :melt_all => :melt_all
+    :pay(halfpence) => :pay(halfpence.map(count => count))
+    :repair => :repair(none)
+    :proclaim(age, face) => :proclaim(years[age % years.size], face)
+    :recall(age) => :recall(years[age % years.size])
+  }
+}
+
+fn wealth(realm: Realm, estate: Estate) -> Int {
+  realm.coinage.value_at(:purse(estate)) + realm.coinage.value_at(:hoard(estate))
+}
+
+fn check_step(before: Realm, after: Realm) {
+  expect account.silver(after.coinage).ends_with("= 240,000.")
+  for id, issue in before.coinage.issues {
+    expect after.coinage.issues[id].grains == issue.grains
+    for estate in Estate.all {
+      was = before.folk(estate).beliefs[id]
+      truth = 10 * issue.grains
+      expect min(was, truth) <= after.folk(estate).beliefs[id] <= max(was, truth)
+    }
+  }
+}
+
+fn give(edit realm: Realm, order: Order) {
+  before = copy realm
+  deed = crown.obey(edit realm, order) catch refusal {
+    expect realm == before and not court.refuse(refusal).is_empty()
+    return
+  }
+
+  expect not court.confirm(deed, realm).is_empty()
+  check_step(before, realm)
+
+  // A recall gives everyone their money's proclaimed value back, to within a coin.
+  if order is :recall(_) {
+    expect Estate.all.all(estate => 0 <= wealth(realm, estate) - wealth(before, estate) < 4)
+  }
+}
+
+// Follows one issue through the accounts, keeping a count from the movements alone.
+fn check_travels(lines: [Line], opening_coins: Int, opening_abroad: Int) {
+  var coins = opening_coins, hoards = 0, abroad = opening_abroad
+  for line in lines {
+    coins += line.struck - line.melted
+    hoards += line.buried - line.dug_up
+    abroad += line.sailed - line.came_home
+    expect line.hoards == hoards and line.abroad == abroad
+    expect line.treasury + line.purses + line.hoards + line.abroad == coins
+  }
+}
+
+// A king who falls is put back on the throne, so that the worst of coinages get their 15 years too.
+fn end_year(edit realm: Realm) {
+  before = copy realm
+  ending = year.pass(edit realm)
+  check_step(before, realm)
+  expect not court.annual_account(realm).is_empty() and not court.assay(realm).is_empty()
+  if ending is some(end) {
+    expect not epitaph.write(realm, end).is_empty()
+    if realm.year < year.reign_years { realm.year += 1 }
+    realm.leaks = 5
+    realm.has_proclaimed = false
+    realm.wages_owed = realm.wages()
+  }
+
+  expect not court.situation(realm).is_empty()
+}
+
+test "the rules hold whatever the king does" (seed: u32, plans: [(Grains, [Whim; 4]); 15]) {
+  var realm = Realm.new(seed)
+  for (grains, whims) in plans {
+    give(edit realm, :mint(grains, 0))
+    for whim in whims { give(edit realm, order_for(whim, realm)) }
+    give(edit realm, :mint(grains, none))
+    give(edit realm, :pay(none))
+    end_year(edit realm)
+  }
+
+  for issue in realm.coinage.issues {
+    lines = realm.accounts.filter(line => line.issue_year == issue.year)
+    if issue.year == 0 { check_travels(lines, 6800, 1000) } else { check_travels(lines, 0, 0) }
+    expect issue.at(:abroad) == (lines.last()?.abroad else 0)
+  }
+}
