@@ -128,7 +128,7 @@ fn proclaim(edit realm: Realm, year: Size, face: Face) -> Deed {
 
   for estate in Estate.all {
     held = issue.at(:purse(estate)) + issue.at(:hoard(estate))
-    realm.resent(estate, :proclamation, held * max(issue.face - face, 0))
+    realm.resent(estate, :proclamation, held * max(issue.face - face, 0), fury: 250)
   }
 
   realm.coinage.proclaim(id, face)

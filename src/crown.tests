@@ -63,7 +63,7 @@ test "crying a coin down angers those who hold it, and can't be undone that year
   expect obey(edit realm, :proclaim(0, 2)) fails :same_face(2)
   expect obey(edit realm, :proclaim(1, 1)) fails :no_such_issue
   _ = obey(edit realm, :proclaim(0, 1))
-  expect realm.people.all(folk => folk.anger == 50)
+  expect realm.people.all(folk => folk.anger == 125)
   expect obey(edit realm, :proclaim(0, 2)) fails :already_proclaimed
 }
 

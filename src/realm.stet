@@ -80,11 +80,11 @@ pub fn Realm.provoke(edit self, estate: Estate, grievance: Grievance, anger: Siz
   folk.grievances.get_or_insert(grievance, 0) += anger
 }
 
-// Angers an estate by the percentage of its money that it's about to lose, which is in halfpence.
-pub fn Realm.resent(edit self, estate: Estate, grievance: Grievance, loss: Size) {
+// Angers an estate that's about to lose some halfpence. Losing everything would cause `fury`.
+pub fn Realm.resent(edit self, estate: Estate, grievance: Grievance, loss: Size, fury: Size) {
   if loss == 0 { return }
   wealth = @coinage.value_at(:purse(estate)) + @coinage.value_at(:hoard(estate))
-  @provoke(estate, grievance, 100 * loss / wealth)
+  @provoke(estate, grievance, fury * loss / wealth)
 }
 
 // Returns the position of the issue that was struck in this year of the reign.

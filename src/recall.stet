@@ -75,7 +75,7 @@ pub fn Plan.carry_out(self, edit realm: Realm) {
   for response in @responses {
     estate = response.estate
     realm.folk(estate).beliefs[@new_id] = response.belief
-    realm.resent(estate, :recall, response.believed_loss)
+    realm.resent(estate, :recall, response.believed_loss, fury: 100)
     if not response.is_willing and response.from_purse > 0 {
       realm.provoke(estate, :recall, bailiff_anger)
     }

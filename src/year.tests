@@ -85,3 +85,10 @@ test "plain honesty loses the roof, greed loses the people, and a careful cheat 
   expect recoin_yearly(1, 1, 100) is :uprising(_)
   expect survivors(20, 2) >= 35
 }
+
+test "a king can't double his taxes by halving everyone's money" {
+  var realm = Realm.new(1)
+  _ = crown.obey(edit realm, :pay(none))
+  _ = crown.obey(edit realm, :proclaim(0, 1))
+  expect pass(edit realm) is some(:uprising(_))
+}
