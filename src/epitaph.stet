@@ -32,7 +32,8 @@ fn judgment(realm: Realm) -> Text {
   peace = 25 * (fatal_anger - anger) / fatal_anger
   name = epithet(standard(realm) >= 210, realm.leaks < 10, anger < 30)
   "You die in your bed, and the chroniclers call you Osric {name}. They give you {coin} of 50 for "
-    + "the coin, {roof} of 25 for the roof and {peace} of 25 for the peace: {coin + roof + peace} in all."
+    + "the coin, {roof} of 25 for the roof and {peace} of 25 for the peace: "
+    + "{coin + roof + peace} in all."
 }
 
 pub fn write(realm: Realm, ending: Ending) -> Text {

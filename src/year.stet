@@ -38,9 +38,7 @@ fn new_leaks(realm: Realm) -> Size { realm.fortune().leaks + realm.leaks / 4 }
 // A disaster in the last year still counts.
 fn ending(realm: Realm) -> Ending? {
   if realm.leaks >= fatal_leaks { return :roof_fell }
-  for estate in Estate.all {
-    if realm.folk(estate).anger >= fatal_anger { return :uprising(estate) }
-  }
-
+  angriest = Estate.all.max_by(estate => realm.folk(estate).anger) else panic("no estates")
+  if realm.folk(angriest).anger >= fatal_anger { return :uprising(angriest) }
   if realm.year >= reign_years { :old_age } else { none }
 }

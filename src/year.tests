@@ -92,3 +92,10 @@ test "a king can't double his taxes by halving everyone's money" {
   _ = crown.obey(edit realm, :proclaim(0, 1))
   expect pass(edit realm) is some(:uprising(_))
 }
+
+test "the angriest estate rises first" {
+  var realm = Realm.new(1)
+  realm.provoke(:farmers, :want, 200)
+  realm.provoke(:merchants, :want, 300)
+  expect pass(edit realm) == :uprising(:merchants)
+}
