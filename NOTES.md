@@ -13,3 +13,19 @@
 5. People's beliefs only ever move toward the truth, and prices follow what they believe.
 6. The annual account adds up: every coin that went into a hoard or abroad is still there, or is shown coming back.
 7. An order that's refused or mistyped changes nothing.
+
+## Other rules that a player would notice
+- After `next`, people trade at home, trade abroad, learn about their coins, pay taxes, hoard and set prices, in that order.
+- A new penny is taken to be like those already in the purse, to within 4 grains for merchants, 6 for soldiers and 8 for farmers. Merchants then learn fastest and farmers slowest, and only about coins that they handle.
+- "Poorest" means the least believed silver for the proclaimed value. A tie goes to the newer issue. The king and foreigners know the truth.
+- Nobody gives change, so a payment is rounded up to a whole coin.
+- People bury some of the coins that they think better than those they're paid in. They dig them up when their purse runs short, or once they seem no better.
+- Merchants ship their best coins to foreigners who weigh them, and pass their worst at a border fair. Foreigners buy wool with the worst that they hold, and pay the crown a toll of 2,400 grains in bars.
+- Each year a price moves halfway to what the seller's takings are believed to be worth. It never falls below the coronation's.
+- The farmers' and soldiers' taxes are fixed in pence, and only the merchants' rise with prices. Tax that can't be paid is forgiven. Unpaid wages carry over.
+- Anger comes from rising prices, going without, arrears, recalls and crying a coin down, and fades by 15% a year. An estate that ends a year at 100 deposes the king.
+- Each year the weather opens some leaks, and every four open leaks breed another. The roof falls in at 25.
+- A recall makes people look hard at the new coin. If they think it worse, they bury half of what's in their purses and keep their hoards. It's refused whole if the crown can't replace what would come in.
+- Every reign opens with a quiet year, raiders and gales. The seed only shuffles the other twelve years.
+- A king who survives is scored out of 100: 50 for the real silver in the money in use, 25 for the roof and 25 for the peace.
+- The end of input ends the game. Nothing is saved.
