@@ -4,6 +4,7 @@
 - The spec gives no ending. A reign here lasts 15 years, unless the roof falls in or the people rise first.
 - It doesn't say where new silver comes from. There's no mine: the realm and its neighbours share a fixed stock, and "exports" are the part that lies abroad.
 - It doesn't say how a recall is paid for. Here it's a recoinage: the owners get this year's pennies at the proclaimed value, and the crown keeps or makes up the difference in silver.
+- Spending the poorest first can waste small coins. Someone who owes 1d, and holds a poor halfpenny and a good twopence, hands over both. So "a whole coin" in rule 4 is the last one that's handed over.
 
 ## Rules that must always hold
 1. Not a grain of silver appears or vanishes. Coins, bullion and exports always add up to the same total.

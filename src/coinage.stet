@@ -32,6 +32,19 @@ pub fn Issue.at(self, place: Place) -> Size { @held[slot(place)] }
 
 spec fn silver_in(issue: Issue) -> Int { issue.grains * issue.held.sum() }
 
+// Whether coins have only gone from one place to another, with none made, lost or changed.
+pub spec fn only_moved(before: [Issue], after: [Issue], from: Place, to: Place) -> Bool {
+  after.size == before.size and every id in 0..before.size {
+    after[id].grains == before[id].grains
+      and after[id].face == before[id].face
+      and after[id].at(from) <= before[id].at(from)
+      and after[id].at(from) + after[id].at(to) == before[id].at(from) + before[id].at(to)
+      and every place: Place {
+        place == from or place == to or after[id].at(place) == before[id].at(place)
+      }
+  }
+}
+
 pub type Purpose = trade | saving | tax | recall
 pub type Step = struck | melted | moved(from: Place, to: Place, purpose: Purpose)
 pub data Entry { issue: Size, coins: Size, step: Step }
@@ -97,6 +110,8 @@ pub fn Coinage.move(edit self, id: Size, coins: Size, from: Place, to: Place, pu
   require id < @issues.size and from != to and coins <= @issues[id].at(from)
   claim @issues[id].at(from) == (old @issues)[id].at(from) - coins
   claim @issues[id].at(to) == (old @issues)[id].at(to) + coins
+  claim only_moved(old @issues, @issues, from, to)
+  claim every other in 0..@issues.size { other == id or @issues[other] == (old @issues)[other] }
 
   if coins == 0 { return }
   @issues[id].held[slot(from)] -= coins

@@ -69,3 +69,11 @@ test "the payee gets what's due, to within a coin, or all that there is" (
     unpaid == 0 and 0 <= paid - due < 4
   }
 }
+
+test "a poor halfpenny goes first, even if the coin after it would have covered the debt" {
+  var money = farmers_with([1, 24])
+  money.proclaim(0, 1)
+  money.proclaim(1, 4)
+  expect pay(edit money, [10, 240], purse, :treasury, 101, :tax) == 0
+  expect counts(money, :treasury) == [100, 1]
+}

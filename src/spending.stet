@@ -7,8 +7,14 @@ pub type Value = Int where it >= 1
 // is how much its owner would like to keep it.
 pub data Stack { coins: Size, value: Value, dearness: Int }
 
-// Returns the least dear stack that has coins left. A tie goes to the later one, since people would
-// sooner keep a coin that they know.
+// Less dear coins are spent first. A tie goes to the later stack, since people would sooner keep a
+// coin that they know.
+pub spec fn goes_before(stacks: [Stack], one: Int, other: Int) -> Bool {
+  stacks[one].dearness < stacks[other].dearness
+    or (stacks[one].dearness == stacks[other].dearness and one > other)
+}
+
+// Returns the first stack in that order that has coins left.
 fn next_to_spend(stacks: [Stack], spent: [Size]) -> Size? {
   require spent.size == stacks.size
   claim if result is some(chosen) {
@@ -17,7 +23,7 @@ fn next_to_spend(stacks: [Stack], spent: [Size]) -> Size? {
 
   claim every id in 0..stacks.size {
     if spent[id] < stacks[id].coins {
-      result is some(chosen) and stacks[chosen].dearness <= stacks[id].dearness
+      result is some(chosen) and not goes_before(stacks, id, chosen)
     }
   }
 
@@ -31,7 +37,7 @@ fn next_to_spend(stacks: [Stack], spent: [Size]) -> Size? {
   chosen
 }
 
-spec fn value_of(stacks: [Stack], spent: [Size]) -> Int {
+pub spec fn value_of(stacks: [Stack], spent: [Size]) -> Int {
   range_list(0, min(stacks.size, spent.size)).sum(id => spent[id] * stacks[id].value)
 }
 
@@ -40,11 +46,9 @@ pub fn choose(stacks: [Stack], due: Size) -> List<Size> {
   claim result.size == stacks.size
   claim every id in 0..stacks.size { result[id] <= stacks[id].coins }
 
-  // No coin is spent while a less dear one stays in the purse.
+  // No coin is spent while one that goes before it stays in the purse.
   claim every id in 0..stacks.size, other in 0..stacks.size {
-    if result[id] > 0 and stacks[other].dearness < stacks[id].dearness {
-      result[other] == stacks[other].coins
-    }
+    if result[id] > 0 and goes_before(stacks, other, id) { result[other] == stacks[other].coins }
   }
 
   // The debt is settled, or else the purse is empty.
