@@ -40,6 +40,7 @@ pub type Refusal =
 
 pub fn obey(edit realm: Realm, order: Order) -> Deed {
   claim if fails { identical(realm, old realm) }
+  claim before payments.pay(_, beliefs, from, _, _, _) { (old realm).is_believed_at(from, beliefs) }
 
   match order {
     :mint(grains, coins) => mint(edit realm, grains, coins)

@@ -17,6 +17,35 @@ table Trade | buyer: Estate | seller: Estate | pence: Size | percent: Size | res
 
 // Has an estate pay out of its purse, digging up only as much as it must. Returns what's unpaid.
 fn spend(edit realm: Realm, payer: Estate, to: Place, due: Size, purpose: Purpose) -> Size {
+  require to != :purse(payer) and to != :hoard(payer)
+  claim identical(realm, Realm { ..old realm, coinage: realm.coinage })
+
+  // By the payer's own beliefs, no coin is dug up while a poorer one stays in the ground.
+  spec was = (old realm).coinage.issues
+  spec own = (old realm).people[Int(payer)].beliefs
+  claim realm.coinage.issues.size == was.size and own.size == was.size
+  claim every id in 0..was.size, poorer in 0..was.size {
+    if realm.coinage.issues[id].at(:hoard(payer)) != was[id].at(:hoard(payer))
+        and payments.is_spent_sooner(was, own, poorer, id) {
+      realm.coinage.issues[poorer].at(:hoard(payer)) == 0
+    }
+  }
+
+  // Nor is one handed over while a poorer one stays in the purse.
+  claim every id in 0..was.size, poorer in 0..was.size {
+    if realm.coinage.issues[id].at(to) != was[id].at(to)
+        and payments.is_spent_sooner(was, own, poorer, id) {
+      realm.coinage.issues[poorer].at(:purse(payer)) == 0
+    }
+  }
+
+  // Nothing is dug up while the purse will do.
+  claim if due <= (old realm).coinage.value_at(:purse(payer)) {
+    every id in 0..was.size {
+      realm.coinage.issues[id].at(:hoard(payer)) == was[id].at(:hoard(payer))
+    }
+  }
+
   beliefs = realm.folk(payer).beliefs
   lacking = max(due - realm.coinage.value_at(:purse(payer)), 0)
   _ = payments.pay(edit realm.coinage, beliefs, :hoard(payer), :purse(payer), lacking, :saving)
@@ -24,6 +53,10 @@ fn spend(edit realm: Realm, payer: Estate, to: Place, due: Size, purpose: Purpos
 }
 
 pub fn trade(edit realm: Realm) {
+  // Every coin that moves here, abroad or in taxes is chosen by its holder's own beliefs.
+  claim before payments.pay(_, beliefs, from, _, _, _) { (old realm).is_believed_at(from, beliefs) }
+  claim never uses coinage.Coinage.move except [payments.pay]
+
   for purchase in Trade.all {
     need = opinion.cost(purchase.pence, realm.folk(purchase.seller).price)
     spare = realm.coinage.value_at(:purse(purchase.buyer)) * purchase.percent / 100
@@ -41,6 +74,13 @@ const toll_grains = 2400
 // in bars. Then the merchants buy wine from them by weight, and pass off what they can at the
 // border fair, which is how a bad penny gets abroad.
 pub fn trade_abroad(edit realm: Realm) {
+  claim before payments.pay(_, beliefs, from, _, _, _) { (old realm).is_believed_at(from, beliefs) }
+  claim before payments.pay_by_weight(_, beliefs, from, _) {
+    (old realm).is_believed_at(from, beliefs)
+  }
+
+  claim never uses coinage.Coinage.move except [payments.pay, payments.pay_by_weight]
+
   merchants = realm.folk(:merchants)
   wool = opinion.cost(wool_fleet_pence, merchants.price)
   assayed = payments.true_beliefs(realm.coinage)
@@ -79,6 +119,9 @@ fn tax_due(realm: Realm, estate: Estate) -> Size {
 }
 
 pub fn collect_taxes(edit realm: Realm) {
+  claim before payments.pay(_, beliefs, from, _, _, _) { (old realm).is_believed_at(from, beliefs) }
+  claim never uses coinage.Coinage.move except [payments.pay]
+
   for estate in Estate.all {
     _ = spend(edit realm, estate, :treasury, tax_due(realm, estate), :tax)
   }

@@ -103,3 +103,36 @@ test "each estate goes by its own beliefs" {
   collect_taxes(edit realm)
   expect Estate.all.map(estate => realm.coinage.issues[1].at(:purse(estate))) == [100, 0, 50]
 }
+
+// Each estate has the new pennies' worth backward: they think them better than the old ones.
+fn realm_that_prefers_bad_pennies() -> Realm {
+  var realm = realm_with_new_pennies(12)
+  for edit folk in realm.people { folk.beliefs = [150, 200] }
+  realm
+}
+
+test "people dig up the coins that they believe are poorest" {
+  var realm = realm_that_prefers_bad_pennies()
+  realm.coinage.move(1, 400, :purse(:soldiers), :hoard(:farmers), :saving)
+  realm.coinage.move(0, 1500, :purse(:farmers), :hoard(:farmers), :saving)
+  collect_taxes(edit realm)
+  expect realm.coinage.issues.map(issue => issue.at(:hoard(:farmers))) == [1300, 400]
+}
+
+test "merchants ship the coins that they believe are best, and pass off the others" {
+  var realm = realm_that_prefers_bad_pennies()
+  realm.coinage.move(1, 400, :purse(:soldiers), :purse(:merchants), :trade)
+  realm.coinage.move(0, 2400, :purse(:merchants), :treasury, :tax)
+  trade_abroad(edit realm)
+
+  // With 600d for wool they hold 1,100d. 14% of that is 154 old pennies' weight, or 308 new ones.
+  // Then 8% of the 792d that's left goes to the fair.
+  expect realm.coinage.issues.map(issue => issue.at(:abroad)) == [1000 - 600 + 63, 308]
+}
+
+test "foreigners pay with the coins that really are poorest" {
+  var realm = realm_that_prefers_bad_pennies()
+  realm.coinage.move(1, 400, :purse(:soldiers), :abroad, :trade)
+  trade_abroad(edit realm)
+  expect realm.coinage.received(1, :purse(:merchants)) == 400
+}

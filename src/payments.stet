@@ -11,12 +11,14 @@ pub fn true_beliefs(coinage: Coinage) -> List<Belief> {
 fn hand_over(edit coinage: Coinage, coins: [Size], from: Place, to: Place, purpose: Purpose) {
   require coins.size == coinage.issues.size and from != to
   claim only_moved((old coinage).issues, coinage.issues, from, to)
+  claim if every count in coins { count == 0 } { coinage.issues == (old coinage).issues }
   claim every id in 0..coins.size {
     coinage.issues[id].at(from) == (old coinage).issues[id].at(from) - coins[id]
       and coinage.issues[id].at(to) == (old coinage).issues[id].at(to) + coins[id]
   }
 
   for id, count in coins {
+    invariant if every each in coins { each == 0 } { coinage.issues == (old coinage).issues }
     invariant only_moved((old coinage).issues, coinage.issues, from, to)
     invariant every each in 0..coins.size {
       coinage.issues[each].at(from)
@@ -104,6 +106,7 @@ pub fn pay(
   // The payee gets what's due, or else all that there is, and the rest is reported as unpaid.
   claim result == max(due - (old coinage).value_at(from), 0)
   claim result == max(due - value_gained((old coinage).issues, coinage.issues, to), 0)
+  claim if due == 0 { coinage.issues == (old coinage).issues }
 
   // They get too much only by less than one of the coins that they were handed.
   claim value_gained((old coinage).issues, coinage.issues, to) <= due or any id in 0..beliefs.size {

@@ -1,6 +1,6 @@
 // The state of a reign.
 import ./account
-import ./coinage { Coinage, Grains, full_weight }
+import ./coinage { Coinage, Grains, Place, full_weight }
 import ./estates { Estate }
 import ./fortune { Fortune }
 import ./opinion { Belief, Price }
@@ -72,6 +72,16 @@ pub fn Realm.wages(self) -> Size {
 pub fn Realm.repair_cost(self) -> Size { opinion.cost(100, @folk(:merchants).price) }
 
 pub fn Realm.folk(self, estate: Estate) -> edit Folk { @people[Int(estate)] }
+
+// Whether these are the beliefs of whoever keeps coins in a place. The king and foreigners know the
+// truth.
+pub spec fn Realm.is_believed_at(self, place: Place, beliefs: [Belief]) -> Bool {
+  match place {
+    :purse(estate) | :hoard(estate) => beliefs == @people[Int(estate)].beliefs
+    :treasury | :abroad => beliefs.size == @coinage.issues.size
+      and every id, issue in @coinage.issues { beliefs[id] == 10 * issue.grains }
+  }
+}
 
 pub fn Realm.provoke(edit self, estate: Estate, grievance: Grievance, anger: Size) {
   if anger == 0 { return }

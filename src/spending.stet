@@ -45,6 +45,9 @@ pub spec fn value_of(stacks: [Stack], spent: [Size]) -> Int {
 pub fn choose(stacks: [Stack], due: Size) -> List<Size> {
   claim result.size == stacks.size
   claim every id in 0..stacks.size { result[id] <= stacks[id].coins }
+  claim if due == 0 {
+    every coins in result { coins == 0 }
+  }
 
   // No coin is spent while one that goes before it stays in the purse.
   claim every id in 0..stacks.size, other in 0..stacks.size {
