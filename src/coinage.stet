@@ -128,8 +128,19 @@ pub fn Coinage.proclaim(edit self, id: Size, face: Face) {
 
 pub fn Coinage.clear_journal(edit self) { @journal.clear() }
 
+pub spec fn paid_in_trade(journal: [Entry], id: Int, place: Place) -> Int {
+  claim result >= 0
+
+  journal.sum(entry => match entry.step {
+    :moved(_, to, :trade) if entry.issue == id and to == place => entry.coins
+    else => 0
+  })
+}
+
 // The coins of an issue that the journal shows being paid into a place in trade.
 pub fn Coinage.received(self, id: Size, place: Place) -> Int {
+  claim result == paid_in_trade(@journal, id, place)
+
   @journal
     .filter(entry => entry.issue == id and entry.step is :moved(_, to, :trade) and to == place)
     .sum(entry => entry.coins)

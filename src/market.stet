@@ -1,7 +1,7 @@
 // The people's year: they trade, find out what's in their coins, pay taxes and set their prices.
-import ./coinage { Place, Purpose, full_weight, penny }
+import ./coinage { Coinage, Issue, Place, Purpose, full_weight, paid_in_trade, penny }
 import ./estates { Estate }
-import ./opinion { Worth }
+import ./opinion { Belief, Worth }
 import ./payments
 import ./realm { Realm }
 
@@ -127,10 +127,38 @@ pub fn collect_taxes(edit realm: Realm) {
   }
 }
 
+// The proclaimed value of what an estate was paid this year in the first `count` issues.
+spec fn value_taken(money: Coinage, estate: Estate, count: Int) -> Int {
+  range_list(0, min(count, money.issues.size))
+    .sum(id => paid_in_trade(money.journal, id, :purse(estate)) * money.issues[id].face)
+}
+
+// The silver that it believes is in those coins, in tenths of a grain.
+spec fn silver_taken(money: Coinage, beliefs: [Belief], estate: Estate, count: Int) -> Int {
+  range_list(0, min(count, beliefs.size))
+    .sum(id => paid_in_trade(money.journal, id, :purse(estate)) * beliefs[id])
+}
+
+// The believed silver in the year's takings, over their proclaimed value, in the unit of a Worth.
+spec fn believed_rate(money: Coinage, beliefs: [Belief], estate: Estate) -> Int? {
+  value = value_taken(money, estate, money.issues.size)
+  if value == 0 {
+    none
+  } else {
+    12 * silver_taken(money, beliefs, estate, money.issues.size) / value
+  }
+}
+
 // What an estate believes of the coins that it was paid this year, or none if it was paid nothing.
 fn takings(realm: Realm, estate: Estate) -> Worth? {
+  claim result == believed_rate(realm.coinage, realm.people[Int(estate)].beliefs, estate)
+
   var value = 0, weighted = 0
   for id, issue in realm.coinage.issues {
+    invariant value == value_taken(realm.coinage, estate, id)
+    invariant weighted
+      == 12 * silver_taken(realm.coinage, realm.people[Int(estate)].beliefs, estate, id)
+
     paid = realm.coinage.received(id, :purse(estate)) * issue.face
     value += paid
     weighted += paid * opinion.worth(realm.folk(estate).beliefs[id], issue.face)
@@ -160,6 +188,16 @@ pub fn hoard(edit realm: Realm) {
 
 // An estate that raises its prices turns its customers against the king.
 pub fn set_prices(edit realm: Realm) {
+  // Each price follows what that seller believes of their takings, or stays if they had none.
+  claim every estate: Estate {
+    was = (old realm).people[Int(estate)]
+    realm.people[Int(estate)].price
+      == match believed_rate((old realm).coinage, was.beliefs, estate) {
+        some(rate) if 30 <= rate <= 2880 => opinion.reprice(was.price, rate)
+        else => was.price
+      }
+  }
+
   for estate in Estate.all {
     worth = takings(realm, estate) else continue
     before = realm.folk(estate).price

@@ -136,3 +136,32 @@ test "foreigners pay with the coins that really are poorest" {
   trade_abroad(edit realm)
   expect realm.coinage.received(1, :purse(:merchants)) == 400
 }
+
+// The farmers are paid 100 old pennies and 100 new ones of 12 grains, which they know for what they
+// are.
+fn realm_where_farmers_took_both() -> Realm {
+  var realm = realm_with_new_pennies(12)
+  realm.folk(:farmers).beliefs = [240, 120]
+  for id in 0..2 {
+    realm.coinage.move(id, 100, :purse(:soldiers), :purse(:farmers), :trade)
+  }
+
+  realm
+}
+
+test "prices go by the believed silver in the takings, over their proclaimed value" {
+  // The takings hold 3,600 grains. At 1d a coin that's 18 to the penny, and a fair price is 133.
+  (face, price) = each((1, 100), (2, 117), (3, 133), (4, 150))
+  var realm = realm_where_farmers_took_both()
+  realm.coinage.proclaim(1, face)
+  set_prices(edit realm)
+  expect realm.folk(:farmers).price == price
+}
+
+test "crying up an honest coin raises prices as debasing it would" {
+  var realm = Realm.new(1)
+  realm.coinage.proclaim(0, 4)
+  trade(edit realm)
+  set_prices(edit realm)
+  expect realm.people.map(folk => folk.price) == [150, 150, 100]  // The soldiers weren't paid.
+}

@@ -55,6 +55,9 @@ pub fn reprice(price: Price, takings: Worth) -> Price {
     result == price
   }
 
+  // It goes halfway.
+  claim (result - price).abs() == ((fair - price).abs() + 1) / 2
+
   // Pennies that are believed honest never push a price above the coronation's.
   claim if takings >= 1440 { result <= max(price, 100) }
 
