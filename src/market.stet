@@ -167,21 +167,86 @@ fn takings(realm: Realm, estate: Estate) -> Worth? {
   if value == 0 { none } else { weighted / value }
 }
 
+// How many coins of an issue an estate should bury, or below 0 how many it should dig up, if it
+// believes that it's being paid at the `going` rate. The issue's real silver has no part in it.
+spec fn coins_to_bury(issue: Issue, belief: Int, estate: Estate, going: Int?) -> Int {
+  rate = going else return 0
+  worth = 12 * belief / issue.face
+  if 100 * worth > 102 * rate { return issue.at(:purse(estate)) * estate.thrift / 100 }
+  if worth > rate { 0 } else { -((issue.at(:hoard(estate)) + 1) / 2) }
+}
+
+spec fn has_buried(before: Issue, after: Issue, estate: Estate, coins: Int) -> Bool {
+  after.at(:hoard(estate)) == before.at(:hoard(estate)) + coins
+    and after.at(:purse(estate)) == before.at(:purse(estate)) - coins
+}
+
 // People bury coins that they believe are clearly better than those they're being paid in, and
 // bring half of a buried issue out again once it seems no better.
 pub fn hoard(edit realm: Realm) {
+  spec was = (old realm).coinage
+  claim realm.coinage.issues.size == was.issues.size
+  claim every estate: Estate {
+    own = (old realm).people[Int(estate)].beliefs
+    every id in 0..min(own.size, was.issues.size) {
+      coins = coins_to_bury(was.issues[id], own[id], estate, believed_rate(was, own, estate))
+      has_buried(was.issues[id], realm.coinage.issues[id], estate, coins)
+    }
+  }
+
+  rates = Estate.all.map(estate => takings(realm, estate))
   for estate in Estate.all {
-    going = takings(realm, estate) else continue
-    for id, belief in realm.people[Int(estate)].beliefs {
-      issue = realm.coinage.issues[id]
-      worth = opinion.worth(belief, issue.face)
-      if worth * 100 > going * 102 {
-        buried = issue.at(:purse(estate)) * estate.thrift / 100
-        realm.coinage.move(id, buried, :purse(estate), :hoard(estate), :saving)
-      } else if worth <= going {
-        dug_up = issue.at(:hoard(estate)).ceil_div(2)
-        realm.coinage.move(id, dug_up, :hoard(estate), :purse(estate), :saving)
+    going = rates[Int(estate)] else continue
+    sort_purse(edit realm.coinage, realm.people[Int(estate)].beliefs, estate, going)
+  }
+}
+
+// One estate's part in `hoard`.
+fn sort_purse(edit money: Coinage, beliefs: [Belief], estate: Estate, going: Worth) {
+  require beliefs.size == money.issues.size
+  spec was = (old money).issues
+  claim money.issues.size == was.size
+  claim every id in 0..was.size {
+    has_buried(
+      was[id],
+      money.issues[id],
+      estate,
+      coins_to_bury(was[id], beliefs[id], estate, going),
+    )
+  }
+
+  claim every id in 0..was.size {
+    money.issues[id].face == was[id].face and every other: Estate {
+      other == estate or has_buried(was[id], money.issues[id], other, 0)
+    }
+  }
+
+  for id, belief in beliefs {
+    invariant money.issues.size == was.size
+    invariant every later in id..was.size { money.issues[later] == was[later] }
+    invariant every done in 0..id {
+      has_buried(
+        was[done],
+        money.issues[done],
+        estate,
+        coins_to_bury(was[done], beliefs[done], estate, going),
+      )
+    }
+
+    invariant every done in 0..id {
+      money.issues[done].face == was[done].face and every other: Estate {
+        other == estate or has_buried(was[done], money.issues[done], other, 0)
       }
+    }
+
+    issue = money.issues[id]
+    worth = opinion.worth(belief, issue.face)
+    if worth * 100 > going * 102 {
+      buried = issue.at(:purse(estate)) * estate.thrift / 100
+      money.move(id, buried, :purse(estate), :hoard(estate), :saving)
+    } else if worth <= going {
+      dug_up = issue.at(:hoard(estate)).ceil_div(2)
+      money.move(id, dug_up, :hoard(estate), :purse(estate), :saving)
     }
   }
 }

@@ -165,3 +165,29 @@ test "crying up an honest coin raises prices as debasing it would" {
   set_prices(edit realm)
   expect realm.people.map(folk => folk.price) == [150, 150, 100]  // The soldiers weren't paid.
 }
+
+test "people bury the coins that they believe are good, even when they're wrong" {
+  var realm = realm_where_farmers_took_both()
+  realm.folk(:farmers).beliefs = [150, 200]
+  realm.coinage.move(0, 100, :purse(:farmers), :hoard(:farmers), :saving)
+  hoard(edit realm)
+  expect realm.coinage.issues.map(issue => issue.at(:hoard(:farmers))) == [50, 35]
+}
+
+test "a good coin that's cried up comes out of the ground" {
+  var realm = realm_where_farmers_took_both()
+  realm.folk(:farmers).beliefs = [240, 180]
+  realm.coinage.move(0, 101, :purse(:farmers), :hoard(:farmers), :saving)
+  realm.coinage.proclaim(0, 4)
+  hoard(edit realm)
+  expect realm.coinage.issues.map(issue => issue.at(:hoard(:farmers))) == [50, 35]
+}
+
+test "a coin that seems better by no more than 2% is neither buried nor dug up" {
+  (belief, hoarded) = each((200, 50), (201, 100), (208, 100), (209, 800))
+  var realm = realm_where_farmers_took_both()
+  realm.folk(:farmers).beliefs = [belief, 200]
+  realm.coinage.move(0, 100, :purse(:farmers), :hoard(:farmers), :saving)
+  hoard(edit realm)
+  expect realm.coinage.issues[0].at(:hoard(:farmers)) == hoarded
+}
