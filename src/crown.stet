@@ -137,7 +137,33 @@ fn proclaim(edit realm: Realm, year: Size, face: Face) -> Deed {
   :proclaimed(year, face, issue.grains)
 }
 
+// Whether an estate has handed in what its own beliefs tell it to, and has had the proclaimed value
+// of that back.
+spec fn was_recalled(
+  before: Realm,
+  after: Realm,
+  estate: Estate,
+  old_id: Int,
+  new_id: Int,
+) -> Bool {
+  recalled = before.coinage.issues[old_id]
+  new = before.coinage.issues[new_id]
+  old_belief = before.people[Int(estate)].beliefs[old_id]
+  kept = recall.kept(recalled, new, estate, old_belief, after.people[Int(estate)].beliefs[new_id])
+  handed_in = recalled.at(:purse(estate)) + recalled.at(:hoard(estate)) - kept
+  replacements = after.coinage.issues[new_id].at(:purse(estate)) - new.at(:purse(estate))
+  after.coinage.issues[old_id].at(:purse(estate)) == 0
+    and after.coinage.issues[old_id].at(:hoard(estate)) == kept
+    and recall.is_made_up(recalled, handed_in, new, replacements)
+}
+
 fn order_recall(edit realm: Realm, year: Size) -> Deed {
+  claim if succeeds {
+    (old realm).issue_of(year) is some(old_id)
+      and (old realm).issue_of((old realm).year) is some(new_id)
+      and every estate: Estate { was_recalled(old realm, realm, estate, old_id, new_id) }
+  }
+
   old_id = realm.issue_of(year) else fail Refusal.no_such_issue
   new_id = realm.issue_of(realm.year) else fail Refusal.no_dies
   if old_id == new_id { fail Refusal.recalls_itself }

@@ -122,3 +122,34 @@ test "the king spends what really is poorest, whatever his people think" {
   _ = obey(edit realm, each(Order.pay(200), Order.repair(1)))
   expect realm.coinage.issues.map(issue => issue.at(:treasury)) == [900, 0]
 }
+
+test "people who underrate the old coin give it up gladly" {
+  var realm = Realm.new(1)
+  _ = obey(edit realm, :mint(20, 0))
+  for edit folk in realm.people { folk.beliefs = [200, 200] }
+  expect obey(edit realm, :recall(0)) == :recalled(4900, 4900, 0)
+  expect realm.people.all(folk => folk.anger == 0)
+}
+
+test "people who overrate the old coin hide it from a better one, and feel robbed" {
+  var realm = Realm.new(1)
+  _ = obey(edit realm, :mint(12, none))
+  realm.coinage.move(1, 101, :treasury, :purse(:soldiers), :trade)
+  realm.coinage.move(1, 50, :treasury, :hoard(:soldiers), :saving)
+  realm.year += 1
+  _ = obey(edit realm, :melt_all)
+  _ = obey(edit realm, :mint(16, 0))
+  realm.folk(:soldiers).beliefs = [240, 240, 160]
+  expect obey(edit realm, :recall(1)) == :recalled(50, 50, 51)
+  expect realm.coinage.issues[1].at(:hoard(:soldiers)) == 101
+  expect realm.folk(:soldiers).anger == 15 + 2  // A third of 50d seems lost, out of their 551d.
+}
+
+test "a recall judges and repays both coins at their proclaimed values" {
+  var realm = Realm.new(1)
+  _ = obey(edit realm, :mint(18, 0))
+  _ = obey(edit realm, :proclaim(0, 3))
+  expect obey(edit realm, :recall(0)) fails :cannot_replace(7350 * 18 - 4900 * 24 - 9600)
+  _ = obey(edit realm, :melt_all)
+  expect obey(edit realm, :recall(0)) == :recalled(4900, 7350, 0)
+}

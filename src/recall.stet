@@ -1,5 +1,6 @@
 // A recall is a recoinage: the old coins are melted, and their owners are given new ones of the
 // same proclaimed value.
+import ./coinage { Issue }
 import ./estates { Estate }
 import ./opinion { Belief }
 import ./realm { Realm }
@@ -19,10 +20,52 @@ data Response {
   believed_loss: Size,  // In halfpence.
 }
 
+// Whether the new coin is believed to be no worse than the old, for its proclaimed value.
+spec fn seems_fair(recalled: Issue, new: Issue, old_belief: Int, new_belief: Int) -> Bool {
+  new_belief * recalled.face >= old_belief * new.face
+}
+
+// The recalled coins that an estate keeps from the bailiffs, all of which end up buried.
+pub spec fn kept(
+  recalled: Issue,
+  new: Issue,
+  estate: Estate,
+  old_belief: Int,
+  new_belief: Int,
+) -> Int {
+  if seems_fair(recalled, new, old_belief, new_belief) { return 0 }
+  recalled.at(:hoard(estate)) + (recalled.at(:purse(estate)) + 1) / 2
+}
+
+// Whether the new coins make up the proclaimed value of the old, by less than one coin too much.
+pub spec fn is_made_up(recalled: Issue, handed_in: Int, new: Issue, replacements: Int) -> Bool {
+  handed_in * recalled.face <= replacements * new.face < handed_in * recalled.face + new.face
+}
+
+// Whether a response is what the estate's own beliefs call for, whatever is really in the old coin.
+spec fn follows_beliefs(response: Response, realm: Realm, old_id: Int, new_id: Int) -> Bool {
+  estate = response.estate
+  recalled = realm.coinage.issues.get(old_id) else return false
+  new = realm.coinage.issues.get(new_id) else return false
+  old_belief = realm.people[Int(estate)].beliefs.get(old_id) else return false
+  handed_in = response.from_purse + response.from_hoard
+  given = 12 * old_belief / recalled.face
+  offered = 12 * response.belief / new.face
+  response.is_willing == seems_fair(recalled, new, old_belief, response.belief)
+    and response.from_purse + response.hidden == recalled.at(:purse(estate))
+    and recalled.at(:hoard(estate)) - response.from_hoard + response.hidden
+      == kept(recalled, new, estate, old_belief, response.belief)
+    and is_made_up(recalled, handed_in, new, response.replacements)
+    and response.believed_loss == handed_in * recalled.face * max(given - offered, 0) / given
+}
+
 // People look hard at what they're offered. Those who think it no worse bring everything, even out
 // of the ground. From the others the bailiffs get half of what's in their purses, and the rest is
 // buried.
 fn respond(realm: Realm, estate: Estate, old_id: Size, new_id: Size) -> Response {
+  claim old_id < realm.coinage.issues.size and new_id < realm.coinage.issues.size
+  claim result.estate == estate and follows_beliefs(result, realm, old_id, new_id)
+
   recalled = realm.coinage.issues[old_id]
   new = realm.coinage.issues[new_id]
   belief = opinion.learn(realm.folk(estate).beliefs[new_id], new.grains, wariness)
@@ -48,8 +91,12 @@ fn respond(realm: Realm, estate: Estate, old_id: Size, new_id: Size) -> Response
 
 // What a recall would come to, so that it can be refused before anything has moved.
 pub type Plan { old_id: Size, new_id: Size, responses: List<Response> }
+  claim @responses.size == 3 and every at, response in @responses { Int(response.estate) == at }
 
 pub fn plan(realm: Realm, old_id: Size, new_id: Size) -> Plan {
+  claim result.old_id == old_id and result.new_id == new_id
+  claim every response in result.responses { follows_beliefs(response, realm, old_id, new_id) }
+
   Plan {
     old_id,
     new_id,
@@ -69,26 +116,95 @@ pub fn Plan.shortfall(self, realm: Realm) -> Size {
   max(needed - realm.coinage.bullion - @handed_in() * realm.coinage.issues[@old_id].grains, 0)
 }
 
-pub fn Plan.carry_out(self, edit realm: Realm) {
-  require @shortfall(realm) == 0
+// Whether the crown has what an estate was to hand in, and the rest of its purse is buried.
+spec fn has_handed_in(before: Issue, after: Issue, response: Response) -> Bool {
+  estate = response.estate
+  after.at(:purse(estate)) == before.at(:purse(estate)) - response.from_purse - response.hidden
+    and after.at(:hoard(estate))
+      == before.at(:hoard(estate)) - response.from_hoard + response.hidden
+}
 
-  for response in @responses {
-    estate = response.estate
-    realm.folk(estate).beliefs[@new_id] = response.belief
-    realm.resent(estate, :recall, response.believed_loss, fury: 100)
-    if not response.is_willing and response.from_purse > 0 {
-      realm.provoke(estate, :recall, bailiff_anger)
-    }
+spec fn is_untouched(before: Issue, after: Issue, estate: Estate) -> Bool {
+  after.at(:purse(estate)) == before.at(:purse(estate))
+    and after.at(:hoard(estate)) == before.at(:hoard(estate))
+}
 
-    realm.coinage.move(@old_id, response.from_purse, :purse(estate), :treasury, :recall)
-    realm.coinage.move(@old_id, response.from_hoard, :hoard(estate), :treasury, :recall)
-    realm.coinage.move(@old_id, response.hidden, :purse(estate), :hoard(estate), :saving)
+spec fn has_looked(before: Realm, after: Realm, response: Response, new_id: Int) -> Bool {
+  beliefs = before.people[Int(response.estate)].beliefs
+  0 <= new_id < beliefs.size
+    and after.people[Int(response.estate)].beliefs == beliefs.with_item_at(new_id, response.belief)
+}
+
+fn Plan.collect(self, edit realm: Realm, response: Response) {
+  require @old_id != @new_id
+    and @old_id < realm.coinage.issues.size
+    and @new_id < realm.coinage.issues.size
+  spec was = (old realm).coinage.issues
+  claim realm.coinage.issues.size == was.size and realm.coinage.issues[@new_id] == was[@new_id]
+  claim has_handed_in(was[@old_id], realm.coinage.issues[@old_id], response)
+  claim has_looked(old realm, realm, response, @new_id)
+  claim every other: Estate {
+    other == response.estate
+      or (is_untouched(was[@old_id], realm.coinage.issues[@old_id], other)
+        and realm.people[Int(other)].beliefs == (old realm).people[Int(other)].beliefs)
   }
 
+  estate = response.estate
+  realm.folk(estate).beliefs[@new_id] = response.belief
+  realm.resent(estate, :recall, response.believed_loss, fury: 100)
+  if not response.is_willing and response.from_purse > 0 {
+    realm.provoke(estate, :recall, bailiff_anger)
+  }
+
+  realm.coinage.move(@old_id, response.from_purse, :purse(estate), :treasury, :recall)
+  realm.coinage.move(@old_id, response.from_hoard, :hoard(estate), :treasury, :recall)
+  realm.coinage.move(@old_id, response.hidden, :purse(estate), :hoard(estate), :saving)
+}
+
+pub fn Plan.carry_out(self, edit realm: Realm) {
+  require @shortfall(realm) == 0 and @old_id != @new_id
+  spec was = (old realm).coinage.issues
+  claim realm.coinage.issues.size == was.size and @old_id < was.size and @new_id < was.size
+  claim every response in @responses {
+    has_handed_in(was[@old_id], realm.coinage.issues[@old_id], response)
+      and realm.coinage.issues[@new_id].at(:purse(response.estate))
+        == was[@new_id].at(:purse(response.estate)) + response.replacements
+      and has_looked(old realm, realm, response, @new_id)
+  }
+
+  for at, response in @responses {
+    invariant realm.coinage.issues.size == was.size
+      and realm.coinage.issues[@new_id] == was[@new_id]
+    invariant every done in 0..at {
+      has_handed_in(was[@old_id], realm.coinage.issues[@old_id], @responses[done])
+        and has_looked(old realm, realm, @responses[done], @new_id)
+    }
+
+    invariant every later: Estate {
+      Int(later) < at
+        or (is_untouched(was[@old_id], realm.coinage.issues[@old_id], later)
+          and realm.people[Int(later)].beliefs == (old realm).people[Int(later)].beliefs)
+    }
+
+    @collect(edit realm, response)
+  }
+
+  spec collected = realm.coinage.issues[@old_id]
   realm.coinage.melt(@old_id, @handed_in())
   enough_for = realm.coinage.bullion / realm.coinage.issues[@new_id].grains
   realm.coinage.strike(@new_id, min(@replacements(), enough_for))
-  for response in @responses {
+  for at, response in @responses {
+    invariant realm.coinage.issues.size == was.size
+    invariant every estate: Estate {
+      is_untouched(collected, realm.coinage.issues[@old_id], estate)
+    }
+
+    invariant every estate: Estate {
+      realm.coinage.issues[@new_id].at(:purse(estate))
+        == was[@new_id].at(:purse(estate))
+          + if Int(estate) < at { @responses[Int(estate)].replacements } else { 0 }
+    }
+
     realm.coinage.move(@new_id, response.replacements, :treasury, :purse(response.estate), :recall)
   }
 }
