@@ -40,6 +40,7 @@ pub type Refusal =
 
 pub fn obey(edit realm: Realm, order: Order) -> Deed {
   claim if fails { identical(realm, old realm) }
+  claim realm.is_no_more_deceived_than(old realm)
   claim before payments.pay(_, beliefs, from, _, _, _) { (old realm).is_believed_at(from, beliefs) }
 
   match order {

@@ -95,11 +95,68 @@ pub fn trade_abroad(edit realm: Realm) {
   _ = spend(edit realm, :merchants, :abroad, at_fair, :trade)
 }
 
+// Whether an estate's beliefs about the first `count` issues have come nearer the truth wherever it
+// handled the coin and was wrong, and are otherwise as they were.
+spec fn has_learned(
+  money: Coinage,
+  estate: Estate,
+  was: [Belief],
+  now: [Belief],
+  count: Int,
+) -> Bool {
+  now.size == was.size and every id in 0..min(was.size, money.issues.size) {
+    issue = money.issues[id]
+    truth = 10 * issue.grains
+    handled = issue.at(:purse(estate))
+      + issue.at(:hoard(estate))
+      + paid_in_trade(money.journal, id, :purse(estate))
+    if id >= count or handled == 0 or was[id] == truth {
+      now[id] == was[id]
+    } else {
+      truth <= now[id] < was[id] or was[id] < now[id] <= truth
+    }
+  }
+}
+
 // People only learn about coins that they hold, or that passed through their hands this year.
 pub fn discover(edit realm: Realm) {
+  claim identical(realm, Realm { ..old realm, people: realm.people })
+  claim every estate: Estate {
+    has_learned(
+      realm.coinage,
+      estate,
+      (old realm).people[Int(estate)].beliefs,
+      realm.people[Int(estate)].beliefs,
+      realm.coinage.issues.size,
+    )
+  }
+
   scrutiny = realm.fortune().scrutiny
-  for estate in Estate.all {
+  for at, estate in Estate.all {
+    invariant every each: Estate {
+      has_learned(
+        realm.coinage,
+        each,
+        (old realm).people[Int(each)].beliefs,
+        realm.people[Int(each)].beliefs,
+        if Int(each) < at { realm.coinage.issues.size } else { 0 },
+      )
+    }
+
+    spec others = realm.people
     for id, issue in realm.coinage.issues {
+      invariant every each: Estate {
+        each == estate or realm.people[Int(each)].beliefs == others[Int(each)].beliefs
+      }
+
+      invariant has_learned(
+        realm.coinage,
+        estate,
+        (old realm).people[Int(estate)].beliefs,
+        realm.people[Int(estate)].beliefs,
+        id,
+      )
+
       held = issue.at(:purse(estate)) + issue.at(:hoard(estate))
       if held == 0 and realm.coinage.received(id, :purse(estate)) == 0 { continue }
       edit belief = realm.people[Int(estate)].beliefs[id]

@@ -191,3 +191,10 @@ test "a coin that seems better by no more than 2% is neither buried nor dug up" 
   hoard(edit realm)
   expect realm.coinage.issues[0].at(:hoard(:farmers)) == hoarded
 }
+
+test "people learn about a coin that they've buried, or were paid and have spent" {
+  var realm = realm_with_new_pennies(20)
+  realm.coinage.move(1, 400, :purse(:soldiers), :hoard(:farmers), :saving)
+  discover(edit realm)
+  expect realm.people.map(folk => folk.beliefs[1]) == [232, 240, 228]
+}

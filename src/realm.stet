@@ -1,6 +1,6 @@
 // The state of a reign.
 import ./account
-import ./coinage { Coinage, Grains, Place, full_weight }
+import ./coinage { Coinage, Grains, Issue, Place, full_weight }
 import ./estates { Estate }
 import ./fortune { Fortune }
 import ./opinion { Belief, Price }
@@ -83,6 +83,20 @@ pub spec fn Realm.is_believed_at(self, place: Place, beliefs: [Belief]) -> Bool 
   }
 }
 
+// Whether every issue has kept its silver, and no belief has moved away from the truth or past it.
+pub spec fn Realm.is_no_more_deceived_than(self, earlier: Realm) -> Bool {
+  @coinage.issues.size >= earlier.coinage.issues.size
+    and (every id, issue in earlier.coinage.issues { @coinage.issues[id].grains == issue.grains })
+    and every estate: Estate {
+      was = earlier.people[Int(estate)].beliefs
+      now = @people[Int(estate)].beliefs
+      now.size >= was.size and every id in 0..min(was.size, earlier.coinage.issues.size) {
+        truth = 10 * earlier.coinage.issues[id].grains
+        min(was[id], truth) <= now[id] <= max(was[id], truth)
+      }
+    }
+}
+
 pub fn Realm.provoke(edit self, estate: Estate, grievance: Grievance, anger: Size) {
   if anger == 0 { return }
   edit folk = @folk(estate)
@@ -102,8 +116,35 @@ pub fn Realm.issue_of(self, year: Size) -> Size? {
   try @coinage.issues.find_where(issue => issue.year == year)
 }
 
+// The coins of the first `count` issues in an estate's purse.
+spec fn coins_in_purse(issues: [Issue], estate: Estate, count: Int) -> Int {
+  range_list(0, min(count, issues.size)).sum(id => issues[id].at(:purse(estate)))
+}
+
+// The silver that it believes is in them, in tenths of a grain.
+spec fn silver_in_purse(issues: [Issue], beliefs: [Belief], estate: Estate, count: Int) -> Int {
+  range_list(0, min(count, min(issues.size, beliefs.size)))
+    .sum(id => issues[id].at(:purse(estate)) * beliefs[id])
+}
+
+spec fn believed_average(issues: [Issue], beliefs: [Belief], estate: Estate) -> Int {
+  coins = coins_in_purse(issues, estate, beliefs.size)
+  if coins == 0 {
+    240
+  } else {
+    silver_in_purse(issues, beliefs, estate, beliefs.size) / coins
+  }
+}
+
 // Starts this year's issue, of which everyone forms a first impression, and returns its position.
 pub fn Realm.open_issue(edit self, grains: Grains) -> Size {
+  claim every estate: Estate {
+    was = (old @people)[Int(estate)].beliefs
+    usual = believed_average((old @coinage).issues, was, estate)
+    10 <= usual <= 240
+      and @people[Int(estate)].beliefs == was + [opinion.first_impression(estate, usual, grains)]
+  }
+
   for estate in Estate.all {
     impression = opinion.first_impression(estate, @usual_penny(estate), grains)
     @folk(estate).beliefs.push(impression)
@@ -115,8 +156,13 @@ pub fn Realm.open_issue(edit self, grains: Grains) -> Size {
 // What an estate believes is in the average coin in its purse. With an empty purse, it remembers
 // the old penny.
 fn Realm.usual_penny(self, estate: Estate) -> Belief {
+  claim result == believed_average(@coinage.issues, @people[Int(estate)].beliefs, estate)
+
   var coins = 0, silver = 0
   for id, belief in @folk(estate).beliefs {
+    invariant id <= @coinage.issues.size and coins == coins_in_purse(@coinage.issues, estate, id)
+    invariant silver == silver_in_purse(@coinage.issues, @people[Int(estate)].beliefs, estate, id)
+
     held = @coinage.issues[id].at(:purse(estate))
     coins += held
     silver += held * belief

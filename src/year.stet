@@ -12,6 +12,8 @@ pub type Ending = roof_fell | uprising(Estate) | old_age
 
 // Returns how the reign ended, if it did. Otherwise the realm is ready for the next year's orders.
 pub fn pass(edit realm: Realm) -> Ending? {
+  claim realm.is_no_more_deceived_than(old realm)
+
   for edit folk in realm.people { folk.cool_down() }
   realm.provoke(:soldiers, :unpaid, 45 * realm.wages_owed / realm.wages())
 
