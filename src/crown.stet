@@ -41,6 +41,19 @@ pub type Refusal =
 pub fn obey(edit realm: Realm, order: Order) -> Deed {
   claim if fails { identical(realm, old realm) }
   claim realm.is_no_more_deceived_than(old realm)
+
+  // A proclamation is made just when it's the year's first, and gives a real issue a new value.
+  claim if order is :proclaim(year, face) {
+    succeeds
+      == (not (old realm).has_proclaimed
+        and (old realm).issue_of(year) is some(id)
+        and (old realm).coinage.issues[id].face != face)
+  }
+
+  claim realm.has_proclaimed
+    == ((old realm).has_proclaimed or (succeeds and order is :proclaim(_, _)))
+
+  // The king pays by the truth.
   claim before payments.pay(_, beliefs, from, _, _, _) { (old realm).is_believed_at(from, beliefs) }
 
   match order {

@@ -10,9 +10,38 @@ pub const fatal_anger = 100
 
 pub type Ending = roof_fell | uprising(Estate) | old_age
 
+spec fn is_standing(realm: Realm) -> Bool {
+  realm.leaks < 25 and every estate: Estate { realm.people[Int(estate)].anger < 100 }
+}
+
 // Returns how the reign ended, if it did. Otherwise the realm is ready for the next year's orders.
 pub fn pass(edit realm: Realm) -> Ending? {
   claim realm.is_no_more_deceived_than(old realm)
+
+  // People trade at home, trade abroad, learn, pay taxes, hoard and set prices, once each and in
+  // that order.
+  claim market.trade.calls.size == 1
+    and market.trade_abroad.calls.size == 1
+    and market.discover.calls.size == 1
+    and market.collect_taxes.calls.size == 1
+    and market.hoard.calls.size == 1
+    and market.set_prices.calls.size == 1
+  claim before market.trade_abroad(_) { market.trade returned _ }
+  claim before market.discover(_) { market.trade_abroad returned _ }
+  claim before market.collect_taxes(_) { market.discover returned _ }
+  claim before market.hoard(_) { market.collect_taxes returned _ }
+  claim before market.set_prices(_) { market.hoard returned _ }
+
+  // A new year brings a new proclamation, and adds its wages to what's still owed.
+  claim if result is none {
+    realm.year == (old realm).year + 1
+      and not realm.has_proclaimed
+      and realm.wages_owed == (old realm).wages_owed + realm.wages()
+  }
+
+  // The reign goes on just while the roof stands, nobody rises and the king has years left.
+  claim (result is none) == (is_standing(realm) and (old realm).year < 15)
+  claim (result == :old_age) == (is_standing(realm) and (old realm).year >= 15)
 
   for edit folk in realm.people { folk.cool_down() }
   realm.provoke(:soldiers, :unpaid, 45 * realm.wages_owed / realm.wages())

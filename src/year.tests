@@ -99,3 +99,21 @@ test "the angriest estate rises first" {
   realm.provoke(:merchants, :want, 300)
   expect pass(edit realm) == :uprising(:merchants)
 }
+
+test "the heralds ride out once in every year" {
+  var realm = realm_where_every_year_is(:calm)
+  _ = crown.obey(edit realm, :proclaim(0, 3))
+  expect crown.obey(edit realm, :proclaim(0, 4)) fails :already_proclaimed
+  expect pass(edit realm) is none
+  expect crown.obey(edit realm, :proclaim(0, 4)) == :proclaimed(0, 4, 24)
+  expect crown.obey(edit realm, :proclaim(0, 3)) fails :already_proclaimed
+}
+
+test "people pay their taxes by what they've learned this year" {
+  var realm = realm_where_every_year_is(:calm)
+  _ = crown.obey(edit realm, :mint(20, 100))
+  realm.coinage.move(1, 100, :treasury, :purse(:farmers), :trade)
+  realm.folk(:farmers).beliefs = [220, 221]  // A year of handling both will reverse this.
+  _ = pass(edit realm)
+  expect realm.accounts.map(line => line.taxes) == [1050, 100]  // The soldiers are penniless.
+}
