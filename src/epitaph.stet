@@ -1,16 +1,44 @@
 // How history remembers the king.
-import ./coinage { full_weight, penny }
+import ./coinage { Issue, full_weight, penny }
 import ./estates { Estate }
 import ./realm { Realm }
 import ./wording { paragraph, tenths }
 import ./year { Ending, fatal_anger, fatal_leaks }
 
+// Coins that are buried or abroad aren't in use.
+spec fn in_use(issue: Issue) -> Int {
+  issue.at(:treasury)
+    + issue.at(:purse(:farmers))
+    + issue.at(:purse(:merchants))
+    + issue.at(:purse(:soldiers))
+}
+
 // The real silver in 1d of the money that's in use, in tenths of a grain. Hoards don't count.
 fn standard(realm: Realm) -> Int {
+  spec halfpence = realm.coinage.issues.sum(issue => in_use(issue) * issue.face)
+  spec grains = realm.coinage.issues.sum(issue => in_use(issue) * issue.grains)
+  claim result == if halfpence == 0 { 0 } else { 20 * grains / halfpence }
+
   places = Estate.all.map(estate => coinage.Place.purse(estate)) + [coinage.Place.treasury]
   value = places.sum(place => realm.coinage.value_at(place))
   silver = places.sum(place => realm.coinage.silver_at(place))
+  proof adds_up_in_use(realm.coinage.issues)
+  prove value == halfpence
+  prove silver == grains
   if value == 0 { 0 } else { 10 * penny * silver / value }
+}
+
+proof fn adds_up_in_use(issues: [Issue]) {
+  claim issues.sum(issue => in_use(issue) * issue.face)
+    == issues.sum(issue => issue.at(:treasury) * issue.face)
+      + issues.sum(issue => issue.at(:purse(:farmers)) * issue.face)
+      + issues.sum(issue => issue.at(:purse(:merchants)) * issue.face)
+      + issues.sum(issue => issue.at(:purse(:soldiers)) * issue.face)
+  claim issues.sum(issue => in_use(issue) * issue.grains)
+    == issues.sum(issue => issue.at(:treasury) * issue.grains)
+      + issues.sum(issue => issue.at(:purse(:farmers)) * issue.grains)
+      + issues.sum(issue => issue.at(:purse(:merchants)) * issue.grains)
+      + issues.sum(issue => issue.at(:purse(:soldiers)) * issue.grains)
 }
 
 table epithet(is_sound: Bool, is_dry: Bool, is_loved: Bool) -> Str {

@@ -11,3 +11,38 @@ test "crying up the coin is judged as debasing it" {
   expect text.contains("the Bad Penny") and text.contains("40 in all")
   expect text.contains("leave 12.0.")
 }
+
+test "only the treasury and the purses count as money in use" {
+  var realm = Realm { ..Realm.new(1), leaks: 0 }
+  id = realm.open_issue(1)
+  realm.coinage.strike(id, 5800)  // As many as there are old pennies at home.
+  estate = each(Estate.all)
+  (place, score) = each(
+    (coinage.Place.purse(estate), "26 of 50"),
+    (coinage.Place.hoard(estate), "50 of 50"),
+    (coinage.Place.abroad, "50 of 50"),
+  )
+
+  expect write(realm, :old_age).replace("\n", " ").contains("26 of 50")
+  realm.coinage.move(id, 5800, :treasury, place, :trade)
+  expect write(realm, :old_age).replace("\n", " ").contains(score)
+}
+
+test "crying the coin down earns no more than an honest penny does" {
+  var realm = Realm { ..Realm.new(1), leaks: 0 }
+  realm.coinage.proclaim(0, 1)
+  text = write(realm, :old_age)
+  expect text.contains("100 in all") and text.contains("leave 48.0.")
+}
+
+test "a realm with no money in use scores nothing for its coin" {
+  var realm = Realm { ..Realm.new(1), leaks: 0 }
+  realm.coinage.melt(0, 900)
+  for estate in Estate.all {
+    held = realm.coinage.issues[0].at(:purse(estate))
+    realm.coinage.move(0, held, :purse(estate), :hoard(estate), :saving)
+  }
+
+  text = write(realm, :old_age).replace("\n", " ")
+  expect text.contains("50 in all") and text.contains("leave 0.0.")
+}
