@@ -49,15 +49,76 @@ pub type Purpose = trade | saving | tax | recall
 pub type Step = struck | melted | moved(from: Place, to: Place, purpose: Purpose)
 pub data Entry { issue: Size, coins: Size, step: Step }
 
+// The three counts of an issue that the annual account follows.
+pub type Region = anywhere | hoards | abroad
+
+pub spec fn Issue.within(self, region: Region) -> Int {
+  hoarded = @at(:hoard(:farmers)) + @at(:hoard(:merchants)) + @at(:hoard(:soldiers))
+  in_purses = @at(:purse(:farmers)) + @at(:purse(:merchants)) + @at(:purse(:soldiers))
+  match region {
+    :anywhere => @at(:treasury) + in_purses + hoarded + @at(:abroad)
+    :hoards => hoarded
+    :abroad => @at(:abroad)
+  }
+}
+
+pub spec fn enters(step: Step, region: Region) -> Bool {
+  match region {
+    :anywhere => step is :struck
+    :hoards => step is :moved(_, :hoard(_), _)
+    :abroad => step is :moved(_, :abroad, _)
+  }
+}
+
+pub spec fn leaves(step: Step, region: Region) -> Bool {
+  match region {
+    :anywhere => step is :melted
+    :hoards => step is :moved(:hoard(_), _, _)
+    :abroad => step is :moved(:abroad, _, _)
+  }
+}
+
+// The coins of an issue that a journal shows entering a region, less those that it shows leaving.
+pub spec fn net_flow(journal: [Entry], id: Int, region: Region) -> Int {
+  journal.sum(entry => if entry.issue == id and enters(entry.step, region) {
+    entry.coins
+  } else {
+    0
+  })
+    - journal.sum(entry => if entry.issue == id and leaves(entry.step, region) {
+      entry.coins
+    } else {
+      0
+    })
+}
+
+// An issue that's newer than the journal started with no coins.
+pub spec fn brought_forward(opening: [Issue], id: Int, region: Region) -> Int {
+  if 0 <= id < opening.size { opening[id].within(region) } else { 0 }
+}
+
 // Issues are never removed, so an issue's position in `issues` identifies it.
 pub type Coinage {
   pub readonly issues: List<Issue> = [],
   pub readonly bullion: Size,      // The crown's bars, in grains.
   pub readonly bars_abroad: Size,  // Exported bars, in grains.
   pub readonly journal: List<Entry> = [],
+  pub readonly opening: List<Issue> = [],  // The issues when the journal was last cleared.
 }
   // Silver is conserved to the grain.
   claim @issues.sum(issue => silver_in(issue)) + @bullion + @bars_abroad == all_silver
+
+  // The journal explains every coin that has come or gone since it was cleared.
+  claim @opening.size <= @issues.size
+    and every id, issue in @opening { issue.year == @issues[id].year }
+  claim every entry in @journal { entry.issue < @issues.size }
+  claim every id in 0..@issues.size, region: Region {
+    @issues[id].within(region)
+      == brought_forward(@opening, id, region) + net_flow(@journal, id, region)
+  }
+
+  // The player names an issue by its year, so no two share one.
+  claim every id in 0..@issues.size, earlier in 0..id { @issues[earlier].year != @issues[id].year }
 
   // No issue is forgotten, and none ever gains or loses silver per coin.
   claim every method {
@@ -78,6 +139,7 @@ pub fn Coinage.import_bars(edit self, grains: Size) {
 
 // Starts an issue that has no coins yet, and returns its position.
 pub fn Coinage.cut_dies(edit self, year: Size, grains: Grains) -> Size {
+  proved require every issue in @issues { issue.year != year }
   claim result == (old @issues).size and @issues == old @issues + [Issue { year, grains }]
 
   @issues.push(Issue { year, grains })
@@ -126,7 +188,12 @@ pub fn Coinage.proclaim(edit self, id: Size, face: Face) {
   @issues[id].face = face
 }
 
-pub fn Coinage.clear_journal(edit self) { @journal.clear() }
+pub fn Coinage.clear_journal(edit self) {
+  claim @opening == @issues and @issues == old @issues and @journal.is_empty()
+
+  @journal.clear()
+  @opening = @issues
+}
 
 pub spec fn paid_in_trade(journal: [Entry], id: Int, place: Place) -> Int {
   claim result >= 0

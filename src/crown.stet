@@ -69,6 +69,8 @@ pub fn obey(edit realm: Realm, order: Order) -> Deed {
 
 // The year's first order to mint fixes the silver in all of that year's pennies.
 fn mint(edit realm: Realm, grains: Grains, wanted: Size?) -> Deed {
+  claim realm.is_no_more_deceived_than(old realm)
+
   existing = realm.issue_of(realm.year)
   if existing is some(id) and realm.coinage.issues[id].grains != grains {
     fail Refusal.dies_already_cut(realm.coinage.issues[id].grains)
@@ -94,6 +96,8 @@ fn melt(edit realm: Realm, year: Size, wanted: Size?) -> Deed {
 }
 
 fn melt_all(edit realm: Realm) -> Deed {
+  claim realm.is_no_more_deceived_than(old realm)
+
   held = realm.coinage.issues.map(issue => issue.at(:treasury))
   if held.sum() == 0 { fail Refusal.too_few_coins(0) }
 
@@ -136,6 +140,8 @@ fn repair(edit realm: Realm, wanted: Size?) -> Deed {
 
 // Crying a coin down robs its holders at once. Crying it up is paid for later, in prices.
 fn proclaim(edit realm: Realm, year: Size, face: Face) -> Deed {
+  claim realm.is_no_more_deceived_than(old realm)
+
   id = realm.issue_of(year) else fail Refusal.no_such_issue
   issue = realm.coinage.issues[id]
   if face == issue.face { fail Refusal.same_face(face) }
@@ -172,6 +178,7 @@ spec fn was_recalled(
 }
 
 fn order_recall(edit realm: Realm, year: Size) -> Deed {
+  claim realm.is_no_more_deceived_than(old realm)
   claim if succeeds {
     (old realm).issue_of(year) is some(old_id)
       and (old realm).issue_of((old realm).year) is some(new_id)

@@ -138,6 +138,7 @@ spec fn believed_average(issues: [Issue], beliefs: [Belief], estate: Estate) -> 
 
 // Starts this year's issue, of which everyone forms a first impression, and returns its position.
 pub fn Realm.open_issue(edit self, grains: Grains) -> Size {
+  proved require every issue in @coinage.issues { issue.year != @year }
   claim every estate: Estate {
     was = (old @people)[Int(estate)].beliefs
     usual = believed_average((old @coinage).issues, was, estate)
