@@ -1,6 +1,8 @@
 // The annual account, which follows each issue into hoards, abroad and home again.
+part proofs/account
+
 import unicode
-import ./coinage { Coinage, Grains, Issue, Step }
+import ./coinage { Coinage, Grains, Issue, Region, Step, brought_forward }
 import ./estates { Estate }
 import ./wording { issue_name, paragraph, pennies, tenths }
 
@@ -22,7 +24,62 @@ pub data Line {
   taxes: Int,
 }
 
-fn line_for(money: Coinage, year: Size, id: Size, issue: Issue) -> Line {
+spec fn Line.within(self, region: Region) -> Int {
+  match region {
+    :anywhere => @treasury + @purses + @hoards + @abroad
+    :hoards => @hoards
+    :abroad => @abroad
+  }
+}
+
+spec fn Line.net_flow(self, region: Region) -> Int {
+  match region {
+    :anywhere => @struck - @melted
+    :hoards => @buried - @dug_up
+    :abroad => @sailed - @came_home
+  }
+}
+
+// The coins of one year's issue that some lines show entering a region, less those shown leaving.
+spec fn shown(lines: [Line], issue_year: Int, region: Region) -> Int {
+  lines.sum(line => if line.issue_year == issue_year { line.net_flow(region) } else { 0 })
+}
+
+// The coins of one year's issue that really are in a region.
+spec fn stock(issues: [Issue], issue_year: Int, region: Region) -> Int {
+  issues.sum(issue => if issue.year == issue_year { issue.within(region) } else { 0 })
+}
+
+// Whether the lines are a full account of how the coins got from `opening` to `closing`. Each
+// line's counts are the opening ones, plus the movements shown up to there. So are the real counts
+// at the close, even of an issue that has no line.
+pub spec fn adds_up(lines: [Line], opening: [Issue], closing: [Issue]) -> Bool {
+  opaque
+  (every at in 0..lines.size, region: Region {
+    line = lines[at]
+    line.within(region)
+      == stock(opening, line.issue_year, region)
+        + shown(lines[..at], line.issue_year, region)
+        + line.net_flow(region)
+  })
+    and every issue_year: Size, region: Region {
+      stock(closing, issue_year, region)
+        == stock(opening, issue_year, region) + shown(lines, issue_year, region)
+    }
+}
+
+fn line_for(money: Coinage, year: Size, id: Size) -> Line {
+  require id < money.issues.size
+  claim result.year == year and result.issue_year == money.issues[id].year
+  claim result.treasury == money.issues[id].at(:treasury)
+    and result.struck >= 0
+    and result.melted >= 0
+  claim every region: Region {
+    result.within(region) == money.issues[id].within(region)
+      and result.net_flow(region) == coinage.net_flow(money.journal, id, region)
+  }
+
+  issue = money.issues[id]
   Line {
     year,
     issue_year: issue.year,
@@ -47,9 +104,24 @@ fn tally(money: Coinage, id: Size, counts: fn(Step) -> Bool) -> Int {
 
 // Returns a line for each issue that had any coins during the year that the journal covers.
 pub fn draw_up(money: Coinage, year: Size) -> List<Line> {
-  List
-    .filled_by(money.issues.size, id => line_for(money, year, id, money.issues[id]))
-    .filter(line => line.treasury + line.purses + line.hoards + line.abroad + line.melted > 0)
+  claim adds_up(result, money.opening, money.issues)
+  claim every line in result { line.year == year }
+
+  var lines = List<Line>()
+  for id in 0..money.issues.size {
+    invariant is_drawn_up_to(lines, money, id)
+
+    line = line_for(money, year, id)
+    if line.treasury + line.purses + line.hoards + line.abroad + line.melted > 0 {
+      proof line_is_added(lines, money, id, line)
+      lines.push(line)
+    } else {
+      proof issue_is_skipped(lines, money, id)
+    }
+  }
+
+  proof all_are_drawn_up(lines, money)
+  lines
 }
 
 // One year's lines, with a row for each issue.
