@@ -50,22 +50,24 @@ spec fn stock(issues: [Issue], issue_year: Int, region: Region) -> Int {
   issues.sum(issue => if issue.year == issue_year { issue.within(region) } else { 0 })
 }
 
-// Whether the lines are a full account of how the coins got from `opening` to `closing`. Each
-// line's counts are the opening ones, plus the movements shown up to there. So are the real counts
-// at the close, even of an issue that has no line.
-pub spec fn adds_up(lines: [Line], opening: [Issue], closing: [Issue]) -> Bool {
-  opaque
-  (every at in 0..lines.size, region: Region {
+// Whether each line's counts are the opening ones, plus the movements that are shown up to there.
+spec fn each_line_adds_up(lines: [Line], opening: [Issue]) -> Bool {
+  every at in 0..lines.size, region: Region {
     line = lines[at]
     line.within(region)
       == stock(opening, line.issue_year, region)
         + shown(lines[..at], line.issue_year, region)
         + line.net_flow(region)
-  })
-    and every issue_year: Size, region: Region {
-      stock(closing, issue_year, region)
-        == stock(opening, issue_year, region) + shown(lines, issue_year, region)
-    }
+  }
+}
+
+// Whether the lines are a full account of how the coins got from `opening` to `closing`. That
+// covers an issue that has no line, too.
+pub spec fn adds_up(lines: [Line], opening: [Issue], closing: [Issue]) -> Bool {
+  opaque
+  each_line_adds_up(lines, opening) and every year: Size, region: Region {
+    stock(closing, year, region) == stock(opening, year, region) + shown(lines, year, region)
+  }
 }
 
 fn line_for(money: Coinage, year: Size, id: Size) -> Line {
@@ -205,4 +207,23 @@ pub fn silver(money: Coinage) -> Text {
   total = coins + money.bullion + exports
   "Silver in grains: {coins.with_commas()} coin + {money.bullion.with_commas()} bullion + "
     + "{exports.with_commas()} exported = {total.with_commas()}."
+}
+
+// Two accounts, of which one starts where the other ends, make one account.
+pub proof fn accounts_join(
+  earlier: [Line],
+  later: [Line],
+  opening: [Issue],
+  middle: [Issue],
+  closing: [Issue],
+) {
+  require adds_up(earlier, opening, middle) and adds_up(later, middle, closing)
+  claim adds_up(earlier + later, opening, closing)
+
+  prove every at in 0..earlier.size { (earlier + later)[..at] == earlier[..at] }
+  prove every at in earlier.size..earlier.size + later.size {
+    (earlier + later)[..at] == earlier + later[..at - earlier.size]
+  }
+
+  prove each_line_adds_up(earlier + later, opening)
 }

@@ -148,6 +148,8 @@ pub fn refuse(refusal: Refusal) -> Text {
 
 // The account of the year that ended last. Its count of the silver is today's.
 pub fn annual_account(realm: Realm) -> Text {
+  proved require realm.accounts_add_up()
+
   last = realm.accounts.last() else return "The first account is drawn up when this year ends."
   lines = realm.accounts.filter(line => line.year == last.year)
   [
@@ -160,6 +162,8 @@ pub fn annual_account(realm: Realm) -> Text {
 
 // One issue's line from every account so far.
 pub fn history(realm: Realm, issue_year: Size) -> Text {
+  proved require realm.accounts_add_up()
+
   if realm.issue_of(issue_year) is none { return refuse(:no_such_issue) }
   lines = realm.accounts.filter(line => line.issue_year == issue_year)
   if lines.is_empty() { return "No account has mentioned that issue yet." }

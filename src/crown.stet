@@ -42,6 +42,11 @@ pub fn obey(edit realm: Realm, order: Order) -> Deed {
   claim if fails { identical(realm, old realm) }
   claim realm.is_no_more_deceived_than(old realm)
 
+  // No order alters the accounts, or what the next one starts from.
+  claim realm.accounts == (old realm).accounts
+    and realm.inherited == (old realm).inherited
+    and realm.coinage.opening == (old realm).coinage.opening
+
   // A proclamation is made just when it's the year's first, and gives a real issue a new value.
   claim if order is :proclaim(year, face) {
     succeeds

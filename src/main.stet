@@ -18,6 +18,9 @@ Options is cli.Cli { seed as "--seed N" }
 
 // Reports on the year, and returns whether the reign goes on.
 fn end_year(edit realm: Realm) -> Bool {
+  proved require realm.accounts_add_up()
+  claim realm.accounts_add_up()
+
   ending = year.pass(edit realm)
   Console.print("\n{court.annual_account(realm)}\n")
   if ending is some(end) {
@@ -31,6 +34,9 @@ fn end_year(edit realm: Realm) -> Bool {
 
 // Answers one line, and returns whether the reign goes on.
 fn answer(edit realm: Realm, line: Str) -> Bool {
+  proved require realm.accounts_add_up()
+  claim realm.accounts_add_up()
+
   command = commands.parse(line) catch mistake {
     Console.print(mistake.advice)
     return true
@@ -67,6 +73,8 @@ fn main() -> u8 {
   Console.print(court.introduction(seed))
   Console.print(court.situation(realm))
   loop {
+    invariant realm.accounts_add_up()
+
     bytes = io.read_stdin_line(system.no_limit) else break
     line = bytes.utf8_lossy()
     if not line.is_blank() and not answer(edit realm, line) { break }

@@ -29,6 +29,7 @@ pub fn Folk.cool_down(edit self) {
 pub data Realm {
   year: Size,
   fortunes: List<Fortune>,
+  inherited: List<Issue>,  // The coins at the coronation, which the accounts start from.
   coinage: Coinage,
   people: [Folk; 3],
   leaks: Size = 11,
@@ -37,8 +38,10 @@ pub data Realm {
   accounts: List<account.Line> = [],  // The lines of every year that has ended.
 }
 
-// The realm on the day of the coronation, when every penny is honest.
-pub fn Realm.new(seed: u32) -> Realm {
+// The coins on the day of the coronation, when every penny is honest.
+fn inheritance() -> Coinage {
+  claim result.opening == result.issues
+
   var money = Coinage.new()
   money.import_bars(7200 * full_weight)
   id = money.cut_dies(0, full_weight)
@@ -48,11 +51,23 @@ pub fn Realm.new(seed: u32) -> Realm {
   money.move(id, 400, :treasury, :purse(:soldiers), :trade)
   money.move(id, 1000, :treasury, :abroad, :trade)
   money.clear_journal()
+  money
+}
 
+// Whether the accounts follow every coin from the coronation to the start of this year.
+pub spec fn Realm.accounts_add_up(self) -> Bool {
+  account.adds_up(@accounts, @inherited, @coinage.opening)
+}
+
+pub fn Realm.new(seed: u32) -> Realm {
+  claim result.accounts_add_up() and result.inherited == result.coinage.issues
+
+  money = inheritance()
   trusting = Folk { beliefs: [opinion.truth(full_weight)] }
   var realm = Realm {
     year: 1,
     fortunes: fortune.deal(seed),
+    inherited: money.issues,
     coinage: money,
     people: [trusting, trusting, trusting],
   }

@@ -18,6 +18,11 @@ spec fn is_standing(realm: Realm) -> Bool {
 pub fn pass(edit realm: Realm) -> Ending? {
   claim realm.is_no_more_deceived_than(old realm)
 
+  // The year's account carries on from the last, and ends with the coins as they now lie.
+  claim if (old realm).accounts_add_up() { realm.accounts_add_up() }
+  claim realm.coinage.opening == realm.coinage.issues and realm.inherited == (old realm).inherited
+  claim (old realm).accounts.is_prefix_of(realm.accounts)
+
   // People trade at home, trade abroad, learn, pay taxes, hoard and set prices, once each and in
   // that order.
   claim market.trade.calls.size == 1
@@ -52,8 +57,7 @@ pub fn pass(edit realm: Realm) -> Ending? {
   market.collect_taxes(edit realm)
   market.hoard(edit realm)
   market.set_prices(edit realm)
-  realm.accounts.append(account.draw_up(realm.coinage, realm.year))
-  realm.coinage.clear_journal()
+  close_accounts(edit realm)
   realm.leaks += new_leaks(realm)
   if ending(realm) is some(end) { return end }
 
@@ -61,6 +65,25 @@ pub fn pass(edit realm: Realm) -> Ending? {
   realm.wages_owed += realm.wages()
   realm.has_proclaimed = false
   none
+}
+
+fn close_accounts(edit realm: Realm) {
+  claim if (old realm).accounts_add_up() { realm.accounts_add_up() }
+  claim realm.coinage.opening == realm.coinage.issues
+    and realm.coinage.issues == (old realm).coinage.issues
+  claim (old realm).accounts.is_prefix_of(realm.accounts)
+
+  lines = account.draw_up(realm.coinage, realm.year)
+  prove if realm.accounts_add_up() {
+    account.adds_up(realm.accounts + lines, realm.inherited, realm.coinage.issues)
+  } by {
+    account.accounts_join(
+      realm.accounts, lines, realm.inherited, realm.coinage.opening, realm.coinage.issues,
+    )
+  }
+
+  realm.accounts.append(lines)
+  realm.coinage.clear_journal()
 }
 
 // Wet timber rots, so leaks breed more leaks.

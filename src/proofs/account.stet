@@ -2,16 +2,6 @@ part of account
 
 // Why the annual account adds up.
 
-spec fn each_line_adds_up(lines: [Line], opening: [Issue]) -> Bool {
-  every at in 0..lines.size, region: Region {
-    line = lines[at]
-    line.within(region)
-      == stock(opening, line.issue_year, region)
-        + shown(lines[..at], line.issue_year, region)
-        + line.net_flow(region)
-  }
-}
-
 spec fn lacks_year(issues: [Issue], year: Int) -> Bool {
   every issue in issues { issue.year != year }
 }
