@@ -198,12 +198,20 @@ pub fn remarks(lines: [Line]) -> Text {
   paragraph(text)
 }
 
-// Adds up the silver as it really lies, so that the player can see that none is missing.
-pub fn silver(money: Coinage) -> Text {
+// Returns the grains in coins at home, and the grains abroad.
+fn count_silver(money: Coinage) -> (Int, Int) {
+  claim result.0 + money.bullion + result.1 == 240_000
+  claim result.1 == money.bars_abroad + money.issues.sum(issue => issue.at(:abroad) * issue.grains)
+
   purses = Estate.all.sum(estate => money.silver_at(:purse(estate)))
   hoards = Estate.all.sum(estate => money.silver_at(:hoard(estate)))
-  coins = money.silver_at(:treasury) + purses + hoards
-  exports = money.silver_at(:abroad) + money.bars_abroad
+  proof coinage.silver_is_somewhere(money)
+  (money.silver_at(:treasury) + purses + hoards, money.silver_at(:abroad) + money.bars_abroad)
+}
+
+// Adds up the silver as it really lies, so that the player can see that none is missing.
+pub fn silver(money: Coinage) -> Text {
+  (coins, exports) = count_silver(money)
   total = coins + money.bullion + exports
   "Silver in grains: {coins.with_commas()} coin + {money.bullion.with_commas()} bullion + "
     + "{exports.with_commas()} exported = {total.with_commas()}."

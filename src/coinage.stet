@@ -222,3 +222,23 @@ pub fn Coinage.value_at(self, place: Place) -> Int {
 pub fn Coinage.silver_at(self, place: Place) -> Int {
   @issues.sum(issue => issue.at(place) * issue.grains)
 }
+
+spec fn silver_lying(issues: [Issue], place: Place) -> Int {
+  issues.sum(issue => issue.at(place) * issue.grains)
+}
+
+// Counting the silver place by place finds all of it.
+pub proof fn silver_is_somewhere(money: Coinage) {
+  spec issues = money.issues
+  claim silver_lying(issues, :treasury)
+      + silver_lying(issues, :abroad)
+      + silver_lying(issues, :purse(:farmers))
+      + silver_lying(issues, :hoard(:farmers))
+      + silver_lying(issues, :purse(:merchants))
+      + silver_lying(issues, :hoard(:merchants))
+      + silver_lying(issues, :purse(:soldiers))
+      + silver_lying(issues, :hoard(:soldiers))
+    == all_silver - money.bullion - money.bars_abroad
+
+  prove every issue in issues { issue.held.sum() == issue.within(:anywhere) }
+}

@@ -1,11 +1,12 @@
 // Plays whole reigns of arbitrary orders, and checks the rules of NOTES.md after every step.
 import ./account { Line }
-import ./coinage { Face, Grains, Place }
+import ./coinage { Face, Grains, Issue, Place }
 import ./court
 import ./crown { Order }
 import ./epitaph
 import ./estates { Estate }
 import ./realm { Realm }
+import ./wording { issue_name }
 import ./year
 
 // An order that names its issue by how many years ago it was struck, so that it usually exists.
@@ -75,11 +76,52 @@ fn check_travels(lines: [Line], opening_coins: Int, opening_abroad: Int) {
   }
 }
 
+// The numbers in a printed row, after its label.
+fn cells(row: Str) -> List<Int> {
+  words = row.words().list()
+  words[1..].map(word => if word == "." { 0 } else { word.to_int() else panic("not a number") })
+}
+
+// An issue's coins in the chest, purses, hoards and abroad.
+fn lying(issue: Issue) -> List<Int> {
+  [
+    issue.at(:treasury),
+    Estate.all.sum(estate => issue.at(:purse(estate))),
+    Estate.all.sum(estate => issue.at(:hoard(estate))),
+    issue.at(:abroad),
+  ]
+}
+
+// Checks the account as the player reads it against the coins themselves: as they lay when the year
+// began, when the king had given his orders, and now.
+fn check_printed_account(opening: [Issue], ordered: [Issue], realm: Realm) {
+  rows = court.annual_account(realm).lines()
+  for id, issue in realm.coinage.issues {
+    was = opening.get(id).map(earlier => lying(earlier)) else [0, 0, 0, 0]
+    found = rows.filter(row => row.starts_with("{issue_name(issue.year)} "))
+    if found.is_empty() {
+      expect was.sum() == 0 and lying(issue).sum() == 0
+      continue
+    }
+
+    row = cells(found[0])
+    [struck, taxes, buried, dug_up, sailed, came_home, ..] = row else panic("a short row")
+    expect found.size == 1 and row[6..] == lying(issue)
+    expect lying(issue).sum() == was.sum() + struck
+    expect lying(issue)[2..] == [was[2] + buried - dug_up, was[3] + sailed - came_home]
+    expect taxes == issue.at(:treasury) - ordered[id].at(:treasury)
+
+    travels = court.history(realm, issue.year).lines()
+    expect cells(travels[travels.size - 1]) == row
+  }
+}
+
 // A king who falls is put back on the throne, so that the worst of coinages get their 15 years too.
-fn end_year(edit realm: Realm) {
+fn end_year(edit realm: Realm, opening: [Issue]) {
   before = copy realm
   ending = year.pass(edit realm)
   check_step(before, realm)
+  check_printed_account(opening, before.coinage.issues, realm)
   expect not court.annual_account(realm).is_empty() and not court.assay(realm).is_empty()
   if ending is some(end) {
     expect not epitaph.write(realm, end).is_empty()
@@ -95,11 +137,12 @@ fn end_year(edit realm: Realm) {
 test "the rules hold whatever the king does" (seed: u32, plans: [(Grains, [Whim; 4]); 15]) {
   var realm = Realm.new(seed)
   for (grains, whims) in plans {
+    opening = copy realm.coinage.issues
     give(edit realm, :mint(grains, 0))
     for whim in whims { give(edit realm, order_for(whim, realm)) }
     give(edit realm, :mint(grains, none))
     give(edit realm, :pay(none))
-    end_year(edit realm)
+    end_year(edit realm, opening)
   }
 
   for issue in realm.coinage.issues {
