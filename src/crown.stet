@@ -75,6 +75,16 @@ pub fn obey(edit realm: Realm, order: Order) -> Deed {
 // The year's first order to mint fixes the silver in all of that year's pennies.
 fn mint(edit realm: Realm, grains: Grains, wanted: Size?) -> Deed {
   claim realm.is_no_more_deceived_than(old realm)
+  spec was = (old realm).coinage
+  spec fits_dies =
+    (old realm).issue_of((old realm).year) is not some(id) or was.issues[id].grains == grains
+  claim succeeds == (fits_dies and (wanted else 0) * grains <= was.bullion)
+
+  // This year's pennies hold the silver that was ordered.
+  claim if succeeds {
+    realm.coinage.bullion == was.bullion - (wanted else was.bullion / grains) * grains
+      and any issue in realm.coinage.issues { issue.year == realm.year and issue.grains == grains }
+  }
 
   existing = realm.issue_of(realm.year)
   if existing is some(id) and realm.coinage.issues[id].grains != grains {
@@ -91,6 +101,11 @@ fn mint(edit realm: Realm, grains: Grains, wanted: Size?) -> Deed {
 }
 
 fn melt(edit realm: Realm, year: Size, wanted: Size?) -> Deed {
+  spec was = (old realm).coinage
+  claim succeeds
+    == ((old realm).issue_of(year) is some(id)
+      and max(wanted else 1, 1) <= was.issues[id].at(:treasury))
+
   id = realm.issue_of(year) else fail Refusal.no_such_issue
   held = realm.coinage.issues[id].at(:treasury)
   coins = wanted else held
@@ -102,25 +117,50 @@ fn melt(edit realm: Realm, year: Size, wanted: Size?) -> Deed {
 
 fn melt_all(edit realm: Realm) -> Deed {
   claim realm.is_no_more_deceived_than(old realm)
+  claim succeeds == any issue in (old realm).coinage.issues { issue.at(:treasury) > 0 }
+  claim every issue in realm.coinage.issues { issue.at(:treasury) == 0 }
 
   held = realm.coinage.issues.map(issue => issue.at(:treasury))
   if held.sum() == 0 { fail Refusal.too_few_coins(0) }
 
   grains = realm.coinage.silver_at(:treasury)
-  for id, coins in held { realm.coinage.melt(id, coins) }
+  for id, coins in held {
+    invariant realm.coinage.issues.size == held.size
+      and every other, issue in realm.coinage.issues {
+        issue.at(:treasury) == if other < id { 0 } else { held[other] }
+      }
+
+    realm.coinage.melt(id, coins)
+  }
+
   :melted(held.sum(), grains)
 }
 
 // The king knows what's in every coin, and he too spends the poorest first. Returns what he paid,
 // which can be a little more than was due.
 fn spend(edit realm: Realm, to: Estate, due: Size) -> Size {
-  before = realm.coinage.value_at(:treasury)
+  claim identical(realm, Realm { ..old realm, coinage: realm.coinage })
+  claim result
+    == payments.value_gained((old realm).coinage.issues, realm.coinage.issues, :purse(to))
+  claim min(due, (old realm).coinage.value_at(:treasury)) <= result < due + 4
+
+  before = realm.coinage.value_at(:purse(to))
   known = payments.true_beliefs(realm.coinage)
   _ = payments.pay(edit realm.coinage, known, :treasury, :purse(to), due, :trade)
-  before - realm.coinage.value_at(:treasury)
+  realm.coinage.value_at(:purse(to)) - before
 }
 
 fn pay_wages(edit realm: Realm, wanted: Size?) -> Deed {
+  spec most = min((old realm).wages_owed, (old realm).coinage.value_at(:treasury))
+  claim succeeds == ((old realm).wages_owed > 0 and (wanted else 1) <= most)
+
+  // The debt falls by what reached the soldiers, and by no more.
+  claim if succeeds {
+    paid =
+      payments.value_gained((old realm).coinage.issues, realm.coinage.issues, :purse(:soldiers))
+    paid >= (wanted else most) and realm.wages_owed == max((old realm).wages_owed - paid, 0)
+  }
+
   owed = realm.wages_owed
   funds = realm.coinage.value_at(:treasury)
   due = wanted else if funds == 0 { owed } else { min(owed, funds) }
@@ -133,6 +173,15 @@ fn pay_wages(edit realm: Realm, wanted: Size?) -> Deed {
 }
 
 fn repair(edit realm: Realm, wanted: Size?) -> Deed {
+  spec price = (old realm).repair_cost()
+  claim succeeds
+    == ((wanted else 1) <= (old realm).leaks
+      and (wanted else 1) * price <= (old realm).coinage.value_at(:treasury))
+
+  // The merchants are paid for every leak that's mended.
+  claim payments.value_gained((old realm).coinage.issues, realm.coinage.issues, :purse(:merchants))
+    >= ((old realm).leaks - realm.leaks) * price
+
   each_leak = realm.repair_cost()
   funds = realm.coinage.value_at(:treasury)
   leaks = wanted else max(min(realm.leaks, funds / each_leak), 1)

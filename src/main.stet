@@ -37,6 +37,14 @@ fn answer(edit realm: Realm, line: Str) -> Bool {
   proved require realm.accounts_add_up()
   claim realm.accounts_add_up()
 
+  // A line changes nothing, unless it's read as next or as an order that's obeyed.
+  claim crown.obey returned _ or year.pass called or identical(realm, old realm)
+  claim before crown.obey(_, order) {
+    last commands.parse returned command and command == :order(order)
+  }
+
+  claim before year.pass(_) { commands.parse returned :next }
+
   command = commands.parse(line) catch mistake {
     Console.print(mistake.advice)
     return true
