@@ -1,5 +1,6 @@
 // Ends one year and begins the next.
 import ./account
+import ./coinage
 import ./estates { Estate }
 import ./market
 import ./realm { Realm }
@@ -36,6 +37,9 @@ pub fn pass(edit realm: Realm) -> Ending? {
   claim before market.collect_taxes(_) { market.discover returned _ }
   claim before market.hoard(_) { market.collect_taxes returned _ }
   claim before market.set_prices(_) { market.hoard returned _ }
+
+  // The journal holds the year's takings, so it has to last until prices are set.
+  claim before coinage.Coinage.clear_journal(_) { market.set_prices returned _ }
 
   // A new year brings a new proclamation, and adds its wages to what's still owed.
   claim if result is none {
