@@ -153,3 +153,11 @@ test "a recall judges and repays both coins at their proclaimed values" {
   _ = obey(edit realm, :melt_all)
   expect obey(edit realm, :recall(0)) == :recalled(4900, 7350, 0)
 }
+
+test "the bailiffs anger nobody from whom they get nothing" {
+  var realm = Realm.new(1)
+  realm.coinage.move(0, 400, :purse(:soldiers), :hoard(:soldiers), :saving)
+  _ = obey(edit realm, :mint(12, 0))
+  expect obey(edit realm, :recall(0)) == :recalled(2250, 2250, 2250)
+  expect realm.folk(:soldiers).anger == 0
+}

@@ -46,3 +46,20 @@ test "a realm with no money in use scores nothing for its coin" {
   text = write(realm, :old_age).replace("\n", " ")
   expect text.contains("50 in all") and text.contains("leave 0.0.")
 }
+
+test "the Sterling needs 21 grains, under 10 leaks and under 30 anger" {
+  (grains, leaks, anger, name) = each(
+    (21, 9, 29, "the Sterling"),
+    (20, 9, 29, "the Artful"),
+    (21, 10, 29, "the Honest and Damp"),
+    (21, 9, 30, "the Stern"),
+  )
+
+  var money = coinage.Coinage.new()
+  money.import_bars(grains)
+  id = money.cut_dies(0, grains)
+  money.strike(id, 1)
+  var realm = Realm { ..Realm.new(1), coinage: money, leaks }
+  for edit folk in realm.people { folk.anger = anger }
+  expect write(realm, :old_age).replace("\n", " ").contains("Osric {name}.")
+}

@@ -117,3 +117,10 @@ test "people pay their taxes by what they've learned this year" {
   _ = pass(edit realm)
   expect realm.accounts.map(line => line.taxes) == [1050, 100]  // The soldiers are penniless.
 }
+
+test "an estate rises at 100 anger, and not at 99" {
+  anger = each(99, 100)
+  var realm = Realm.new(1)
+  realm.folk(:farmers).anger = anger
+  expect (ending(realm) == :uprising(:farmers)) == (anger == 100)
+}
