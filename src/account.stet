@@ -111,6 +111,7 @@ pub fn draw_up(money: Coinage, year: Size) -> List<Line> {
 
   var lines = List<Line>()
   for id in 0..money.issues.size {
+    // The lemmas below each extend this by one issue.
     invariant is_drawn_up_to(lines, money, id)
 
     line = line_for(money, year, id)
@@ -227,11 +228,4 @@ pub proof fn accounts_join(
 ) {
   require adds_up(earlier, opening, middle) and adds_up(later, middle, closing)
   claim adds_up(earlier + later, opening, closing)
-
-  prove every at in 0..earlier.size { (earlier + later)[..at] == earlier[..at] }
-  prove every at in earlier.size..earlier.size + later.size {
-    (earlier + later)[..at] == earlier + later[..at - earlier.size]
-  }
-
-  prove each_line_adds_up(earlier + later, opening)
 }

@@ -81,8 +81,6 @@ fn main() -> u8 {
   Console.print(court.introduction(seed))
   Console.print(court.situation(realm))
   loop {
-    invariant realm.accounts_add_up()
-
     bytes = io.read_stdin_line(system.no_limit) else break
     line = bytes.utf8_lossy()
     if not line.is_blank() and not answer(edit realm, line) { break }

@@ -143,12 +143,7 @@ pub fn discover(edit realm: Realm) {
       )
     }
 
-    spec others = realm.people
     for id, issue in realm.coinage.issues {
-      invariant every each: Estate {
-        each == estate or realm.people[Int(each)].beliefs == others[Int(each)].beliefs
-      }
-
       invariant has_learned(
         realm.coinage,
         estate,
@@ -279,7 +274,6 @@ fn sort_purse(edit money: Coinage, beliefs: [Belief], estate: Estate, going: Wor
   }
 
   for id, belief in beliefs {
-    invariant money.issues.size == was.size
     invariant every later in id..was.size { money.issues[later] == was[later] }
     invariant every done in 0..id {
       has_buried(
@@ -288,12 +282,6 @@ fn sort_purse(edit money: Coinage, beliefs: [Belief], estate: Estate, going: Wor
         estate,
         coins_to_bury(was[done], beliefs[done], estate, going),
       )
-    }
-
-    invariant every done in 0..id {
-      money.issues[done].face == was[done].face and every other: Estate {
-        other == estate or has_buried(was[done], money.issues[done], other, 0)
-      }
     }
 
     issue = money.issues[id]

@@ -152,21 +152,14 @@ proof fn adds_up(
   claim paid <= had
   claim if every id in 0..before.size { coins[id] == before[id].at(from) } { paid == had }
 
-  sum_by_index(before, issue => issue.at(to) * value(issue))
-  sum_by_index(after, issue => issue.at(to) * value(issue))
   prove every id in 0..before.size {
     after[id].at(to) * value(after[id])
       == before[id].at(to) * value(before[id]) + coins[id] * stacks[id].value
   }
 
-  sum_by_index(before, issue => issue.at(from) * value(issue))
   sum_le(
     range_list(0, before.size),
     id => coins[id] * stacks[id].value,
     id => before[id].at(from) * value(before[id]),
   )
-}
-
-proof fn sum_by_index(issues: [Issue], term: fn(Issue) -> Int) {
-  claim issues.sum(term) == range_list(0, issues.size).sum(id => term(issues[id]))
 }

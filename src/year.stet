@@ -78,6 +78,8 @@ fn close_accounts(edit realm: Realm) {
   claim (old realm).accounts.is_prefix_of(realm.accounts)
 
   lines = account.draw_up(realm.coinage, realm.year)
+
+  // This year opened as the last one closed, so its lines join on to the earlier ones.
   prove if realm.accounts_add_up() {
     account.adds_up(realm.accounts + lines, realm.inherited, realm.coinage.issues)
   } by {

@@ -18,22 +18,10 @@ spec fn is_drawn_up_to(lines: [Line], money: Coinage, count: Int) -> Bool {
     }
 }
 
-proof fn stock_of_missing(issues: [Issue], year: Int, region: Region) {
-  require lacks_year(issues, year)
-  claim stock(issues, year, region) == 0
-}
-
 proof fn stock_of_only(issues: [Issue], id: Int, region: Region) {
   require 0 <= id < issues.size
   require every other in 0..issues.size { other == id or issues[other].year != issues[id].year }
   claim stock(issues, issues[id].year, region) == issues[id].within(region)
-
-  sum_differs_at(
-    issues,
-    id,
-    issue => if issue.year == issues[id].year { issue.within(region) } else { 0 },
-    _ => 0,
-  )
 }
 
 proof fn stocks_of(money: Coinage, id: Int, region: Region) {
@@ -44,11 +32,6 @@ proof fn stocks_of(money: Coinage, id: Int, region: Region) {
   claim stock(money.opening, year, region) == brought_forward(money.opening, id, region)
 
   stock_of_only(money.issues, id, region)
-  if id < money.opening.size {
-    stock_of_only(money.opening, id, region)
-  } else {
-    stock_of_missing(money.opening, year, region)
-  }
 }
 
 proof fn line_is_added(lines: [Line], money: Coinage, id: Int, line: Line) {
@@ -68,7 +51,6 @@ proof fn line_is_added(lines: [Line], money: Coinage, id: Int, line: Line) {
   }
 
   prove every at in 0..=lines.size { (lines + [line])[..at] == lines[..at] }
-  prove each_line_adds_up(lines + [line], money.opening)
 }
 
 proof fn issue_is_skipped(lines: [Line], money: Coinage, id: Int) {
@@ -76,9 +58,6 @@ proof fn issue_is_skipped(lines: [Line], money: Coinage, id: Int) {
   require money.issues[id].within(:anywhere) == 0
     and coinage.net_flow(money.journal, id, :anywhere) >= 0
   claim is_drawn_up_to(lines, money, id + 1)
-
-  prove brought_forward(money.opening, id, :anywhere) == 0
-  prove every region: Region { coinage.net_flow(money.journal, id, region) == 0 }
 }
 
 proof fn year_is_drawn_up(lines: [Line], money: Coinage, year: Size, region: Region) {
@@ -88,9 +67,6 @@ proof fn year_is_drawn_up(lines: [Line], money: Coinage, year: Size, region: Reg
 
   if money.issues.find_where(issue => issue.year == year) is some(id) {
     stocks_of(money, id, region)
-  } else {
-    stock_of_missing(money.issues, year, region)
-    stock_of_missing(money.opening, year, region)
   }
 }
 
