@@ -58,7 +58,8 @@ pub fn obey(edit realm: Realm, order: Order) -> Deed {
   claim realm.has_proclaimed
     == ((old realm).has_proclaimed or (succeeds and order is :proclaim(_, _)))
 
-  // The king pays by the truth.
+  // The king pays by the truth, and only a recall moves coins in any other way.
+  claim never uses coinage.Coinage.move except [payments.pay, recall.Plan.carry_out]
   claim before payments.pay(_, beliefs, from, _, _, _) { (old realm).is_believed_at(from, beliefs) }
 
   match order {

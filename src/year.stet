@@ -38,6 +38,14 @@ pub fn pass(edit realm: Realm) -> Ending? {
   claim before market.hoard(_) { market.collect_taxes returned _ }
   claim before market.set_prices(_) { market.hoard returned _ }
 
+  // Coins move only in the steps whose own claims hold people to their beliefs.
+  claim never uses coinage.Coinage.move except [
+    market.trade,
+    market.trade_abroad,
+    market.collect_taxes,
+    market.hoard,
+  ]
+
   // The journal holds the year's takings, so it has to last until prices are set.
   claim before coinage.Coinage.clear_journal(_) { market.set_prices returned _ }
 
