@@ -17,7 +17,7 @@
 
 ## Other rules that a player would notice
 - After `next`, people trade at home, trade abroad, learn about their coins, pay taxes, hoard and set prices, in that order.
-- A new penny is taken to be like those already in the purse, to within 4 grains for merchants, 6 for soldiers and 8 for farmers. Merchants then learn fastest and farmers slowest, and only about coins that they handle.
+- A new penny is taken to be like those already in the purse, to within 4 grains for merchants, 6 for soldiers and 8 for farmers. Merchants then learn fastest and farmers slowest, and only about coins that they were paid in trade that year, or still hold after trading.
 - "Poorest" means the least believed silver for the proclaimed value. A tie goes to the newer issue. The king and foreigners know the truth.
 - Nobody gives change, so a payment is rounded up to a whole coin.
 - People bury some of the coins that they think better than those they're paid in. They dig them up when their purse runs short, or once they seem no better.
@@ -29,4 +29,5 @@
 - A recall makes people look hard at the new coin. If they think it worse, they bury half of what's in their purses and keep their hoards. It's refused whole if the crown can't replace what would come in.
 - Every reign opens with a quiet year, raiders and gales. The seed only shuffles the other twelve years.
 - A king who survives is scored out of 100: 50 for the real silver in the money in use, 25 for the roof and 25 for the peace.
+- `account` repeats last year's table, but its count of the silver is today's.
 - The end of input ends the game. Nothing is saved.
