@@ -32,3 +32,9 @@ test "any amount or issue is either read or named as a mistake" (word: Text) {
     return
   }
 }
+
+test "a stray comma is a mistake, and doesn't make another number" {
+  expect parse(each("pay 12,5", "pay 1,.5")) fails :pence
+  expect parse(each("melt old 1,5", "mint 18 1,00", "repair ,1,")) fails :amount
+  expect parse("proclaim old 0,2") fails :pence
+}
