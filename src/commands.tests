@@ -1,3 +1,5 @@
+import ./wording
+
 test "orders are read in any case, with any spacing" {
   expect parse("mint 18") == :order(:mint(18, none))
   expect parse("  MINT   1\t1,200 ") == :order(:mint(1, 1200))
@@ -37,4 +39,41 @@ test "a stray comma is a mistake, and doesn't make another number" {
   expect parse(each("pay 12,5", "pay 1,.5")) fails :pence
   expect parse(each("melt old 1,5", "mint 18 1,00", "repair ,1,")) fails :amount
   expect parse("proclaim old 0,2") fails :pence
+}
+
+// Whether a word is plain digits, or has a comma before each group of three that counts thousands.
+fn is_whole_number(word: Str) -> Bool {
+  groups = word.split(',').list()
+  groups.all(group => not group.is_empty() and group.bytes.all(byte => byte.is_digit()))
+    and (groups.size == 1
+      or (groups[0].size <= 3
+        and groups[0][0] != '0'
+        and groups[1..].all(group => group.size == 3)))
+}
+
+// Every word of up to `size` of these characters.
+fn words_of(characters: [Str], size: Size) -> List<Text> {
+  if size == 0 { return [""] }
+  shorter = words_of(characters, size - 1)
+  List.filled(1, "") + characters.flat_map(first => shorter.map(rest => first + rest))
+}
+
+test "an amount is read just when it's a well-formed number, and as that number" {
+  for word in words_of(["0", "5", ","], 8) {
+    if word.is_empty() { continue }
+    if is_whole_number(word) {
+      number = word.replace(",", "").to_int() else panic("not a number")
+      expect parse("repair {word}") == :order(:repair(number))
+      expect parse("melt old {word}") == :order(:melt(0, number))
+      expect parse("mint 9 {word}") == :order(:mint(9, number))
+      expect parse("pay {word}.5d") == :order(:pay(2 * number + 1))
+    } else {
+      for order in ["repair", "melt old", "mint 9"] { expect parse("{order} {word}") fails :amount }
+      for order in ["pay", "proclaim old"] { expect parse("{order} {word}") fails :pence }
+    }
+  }
+}
+
+test "every sum that the game prints is read back" (halfpence: Size) {
+  expect parse("pay {wording.money(halfpence)}") == :order(:pay(halfpence))
 }
