@@ -30,4 +30,5 @@
 - Every reign opens with a quiet year, raiders and gales. The seed only shuffles the other twelve years.
 - A king who survives is scored out of 100: 50 for the real silver in the money in use, 25 for the roof and 25 for the peace.
 - `account` repeats last year's table, but its count of the silver is today's.
+- An amount may have commas only between its thousands, as in 1,200. So `pay 12,5` is a mistake.
 - The end of input ends the game. Nothing is saved.

@@ -32,9 +32,10 @@ pub const help_text = """
   you keep or make up the difference. You always spend your poorest coins first.
   """
 
-// Commas are ignored, since the game prints its own numbers with them.
+// Commas may stand only where the game prints its own, so that 12,5 isn't taken for 125.
 fn parse_amount(word: Str) -> Size {
   number = word.replace(",", "").parse_digits(10) else fail Mistake.amount
+  if word.contains(",") and word != number.with_commas() { fail Mistake.amount }
   Size.of(number) else fail Mistake.amount
 }
 
