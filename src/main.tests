@@ -72,3 +72,8 @@ test "a whole reign fits in 80 columns, and the seed replays it" with scenarios 
 test "the people's reaction to a recall is shown at once" with scenarios {
   expect play("mint 12 0\nrecall old\n").contains("35  grumbling (recall +35)")
 }
+
+test "last year's account reads the same after this year's orders" with scenarios {
+  output = play("pay\nnext\nmelt all\naccount\n")
+  expect output.count("136,896 coin + 12,000 bullion + 91,104 exported") == 2
+}
