@@ -58,6 +58,12 @@ fn give(edit realm: Realm, order: Order) {
   expect not court.confirm(deed, realm).is_empty()
   check_step(before, realm)
 
+  // No order rewrites the past, as the player reads it.
+  expect court.annual_account(realm) == court.annual_account(before)
+  for issue in before.coinage.issues {
+    expect court.history(realm, issue.year) == court.history(before, issue.year)
+  }
+
   // A recall gives everyone their money's proclaimed value back, to within a coin.
   if order is :recall(_) {
     expect Estate.all.all(estate => 0 <= wealth(realm, estate) - wealth(before, estate) < 4)
@@ -114,6 +120,13 @@ fn check_printed_account(opening: [Issue], ordered: [Issue], realm: Realm) {
     travels = court.history(realm, issue.year).lines()
     expect cells(travels[travels.size - 1]) == row
   }
+
+  // The count below the table is of those same coins.
+  at_home = realm.coinage.issues.sum(issue => lying(issue)[..3].sum() * issue.grains)
+  bullion = realm.coinage.bullion
+  count = "{at_home.with_commas()} coin + {bullion.with_commas()} bullion + "
+    + "{(240_000 - at_home - bullion).with_commas()} exported"
+  expect rows.has("Silver in grains: {count} = 240,000.")
 }
 
 // A king who falls is put back on the throne, so that the worst of coinages get their 15 years too.
