@@ -29,6 +29,5 @@
 - A recall makes people look hard at the new coin. If they think it worse, they bury half of what's in their purses and keep their hoards. It's refused whole if the crown can't replace what would come in.
 - Every reign opens with a quiet year, raiders and gales. The seed only shuffles the other twelve years.
 - A king who survives is scored out of 100: 50 for the real silver in the money in use, 25 for the roof and 25 for the peace.
-- `account` repeats last year's table, but its count of the silver is today's.
 - An amount may have commas only between its thousands, as in 1,200. So `pay 12,5` is a mistake.
 - The end of input ends the game. Nothing is saved.

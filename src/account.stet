@@ -199,23 +199,33 @@ pub fn remarks(lines: [Line]) -> Text {
   paragraph(text)
 }
 
-// Returns the grains in coins at home, and the grains abroad.
-fn count_silver(money: Coinage) -> (Int, Int) {
-  claim result.0 + money.bullion + result.1 == 240_000
-  claim result.1 == money.bars_abroad + money.issues.sum(issue => issue.at(:abroad) * issue.grains)
+// Where the silver lay when it was counted, in grains. `coin` is that in the coins at home.
+pub type Silver { coin: Int, bullion: Int, exports: Int }
+  claim @coin + @bullion + @exports == 240_000
+
+pub spec fn Silver.is_count_of(self, money: Coinage) -> Bool {
+  @bullion == money.bullion
+    and @exports == money.bars_abroad + money.issues.sum(issue => issue.at(:abroad) * issue.grains)
+}
+
+pub fn count_silver(money: Coinage) -> Silver {
+  claim result.is_count_of(money)
 
   purses = Estate.all.sum(estate => money.silver_at(:purse(estate)))
   hoards = Estate.all.sum(estate => money.silver_at(:hoard(estate)))
   proof coinage.silver_is_somewhere(money)
-  (money.silver_at(:treasury) + purses + hoards, money.silver_at(:abroad) + money.bars_abroad)
+  Silver {
+    coin: money.silver_at(:treasury) + purses + hoards,
+    bullion: money.bullion,
+    exports: money.silver_at(:abroad) + money.bars_abroad,
+  }
 }
 
-// Adds up the silver as it really lies, so that the player can see that none is missing.
-pub fn silver(money: Coinage) -> Text {
-  (coins, exports) = count_silver(money)
-  total = coins + money.bullion + exports
-  "Silver in grains: {coins.with_commas()} coin + {money.bullion.with_commas()} bullion + "
-    + "{exports.with_commas()} exported = {total.with_commas()}."
+// Adds up the silver, so that the player can see that none is missing.
+pub fn Silver.summary(self) -> Text {
+  total = @coin + @bullion + @exports
+  "Silver in grains: {@coin.with_commas()} coin + {@bullion.with_commas()} bullion + "
+    + "{@exports.with_commas()} exported = {total.with_commas()}."
 }
 
 // Two accounts, of which one starts where the other ends, make one account.

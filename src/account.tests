@@ -20,7 +20,7 @@ test "each movement has its column" {
 }
 
 test "the silver is counted where it lies" {
-  expect silver(travelled())
+  expect count_silver(travelled()).summary()
     == "Silver in grains: 15,120 coin + 2,180 bullion + 222,700 exported = 240,000."
 }
 

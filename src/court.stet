@@ -146,7 +146,7 @@ pub fn refuse(refusal: Refusal) -> Text {
   })
 }
 
-// The account of the year that ended last. Its count of the silver is today's.
+// The account of the year that ended last.
 pub fn annual_account(realm: Realm) -> Text {
   proved require realm.accounts_add_up()
 
@@ -155,7 +155,7 @@ pub fn annual_account(realm: Realm) -> Text {
   [
     "The account for year {last.year}, in coins:",
     account.by_issue(lines),
-    account.silver(realm.coinage),
+    realm.closing_silver.summary(),
     account.remarks(lines),
   ].join("\n")
 }

@@ -36,6 +36,7 @@ pub data Realm {
   wages_owed: Size = 0,               // In halfpence, with any arrears.
   has_proclaimed: Bool = false,       // The heralds ride out only once a year.
   accounts: List<account.Line> = [],  // The lines of every year that has ended.
+  closing_silver: account.Silver,     // As the last year ended, or else at the coronation.
 }
 
 // The coins on the day of the coronation, when every penny is honest.
@@ -68,6 +69,7 @@ pub fn Realm.new(seed: u32) -> Realm {
     year: 1,
     fortunes: fortune.deal(seed),
     inherited: money.issues,
+    closing_silver: account.count_silver(money),
     coinage: money,
     people: [trusting, trusting, trusting],
   }

@@ -37,7 +37,7 @@ fn wealth(realm: Realm, estate: Estate) -> Int {
 }
 
 fn check_step(before: Realm, after: Realm) {
-  expect account.silver(after.coinage).ends_with("= 240,000.")
+  expect account.count_silver(after.coinage).summary().ends_with("= 240,000.")
   for id, issue in before.coinage.issues {
     expect after.coinage.issues[id].grains == issue.grains
     for estate in Estate.all {

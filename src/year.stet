@@ -23,6 +23,7 @@ pub fn pass(edit realm: Realm) -> Ending? {
   claim if (old realm).accounts_add_up() { realm.accounts_add_up() }
   claim realm.coinage.opening == realm.coinage.issues and realm.inherited == (old realm).inherited
   claim (old realm).accounts.is_prefix_of(realm.accounts)
+  claim realm.closing_silver.is_count_of(realm.coinage)
 
   // People trade at home, trade abroad, learn, pay taxes, hoard and set prices, once each and in
   // that order.
@@ -84,6 +85,7 @@ fn close_accounts(edit realm: Realm) {
   claim realm.coinage.opening == realm.coinage.issues
     and realm.coinage.issues == (old realm).coinage.issues
   claim (old realm).accounts.is_prefix_of(realm.accounts)
+  claim realm.closing_silver.is_count_of(realm.coinage)
 
   lines = account.draw_up(realm.coinage, realm.year)
 
@@ -98,6 +100,7 @@ fn close_accounts(edit realm: Realm) {
 
   realm.accounts.append(lines)
   realm.coinage.clear_journal()
+  realm.closing_silver = account.count_silver(realm.coinage)
 }
 
 // Wet timber rots, so leaks breed more leaks.
