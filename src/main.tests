@@ -77,3 +77,8 @@ test "last year's account reads the same after this year's orders" with scenario
   output = play("pay\nnext\nmelt all\naccount\n")
   expect output.count("136,896 coin + 12,000 bullion + 91,104 exported") == 2
 }
+
+test "an estate with many grievances still fits in 80 columns" with scenarios {
+  output = play("mint 12\npay 450\nnext\nmint 12\npay 900\nrecall old\nproclaim y2 0.5\n")
+  expect output.lines().filter(line => line.size > 80) == []
+}
