@@ -36,6 +36,11 @@ fn wealth(realm: Realm, estate: Estate) -> Int {
   realm.coinage.value_at(:purse(estate)) + realm.coinage.value_at(:hoard(estate))
 }
 
+// Whether there's something to read, and a terminal of 80 columns shows it as it's laid out.
+fn is_readable(text: Str) -> Bool {
+  not text.is_empty() and text.lines().all(line => line.size <= 80)
+}
+
 fn check_step(before: Realm, after: Realm) {
   expect account.count_silver(after.coinage).summary().ends_with("= 240,000.")
   for id, issue in before.coinage.issues {
@@ -51,11 +56,11 @@ fn check_step(before: Realm, after: Realm) {
 fn give(edit realm: Realm, order: Order) {
   before = copy realm
   deed = crown.obey(edit realm, order) catch refusal {
-    expect realm == before and not court.refuse(refusal).is_empty()
+    expect realm == before and is_readable(court.refuse(refusal))
     return
   }
 
-  expect not court.confirm(deed, realm).is_empty()
+  expect is_readable(court.confirm(deed, realm))
   check_step(before, realm)
 
   // No order rewrites the past, as the player reads it.
@@ -135,16 +140,16 @@ fn end_year(edit realm: Realm, opening: [Issue]) {
   ending = year.pass(edit realm)
   check_step(before, realm)
   check_printed_account(opening, before.coinage.issues, realm)
-  expect not court.annual_account(realm).is_empty() and not court.assay(realm).is_empty()
+  expect is_readable(court.annual_account(realm)) and is_readable(court.assay(realm))
   if ending is some(end) {
-    expect not epitaph.write(realm, end).is_empty()
+    expect is_readable(epitaph.write(realm, end))
     if realm.year < year.reign_years { realm.year += 1 }
     realm.leaks = 5
     realm.has_proclaimed = false
     realm.wages_owed = realm.wages()
   }
 
-  expect not court.situation(realm).is_empty()
+  expect is_readable(court.situation(realm))
 }
 
 test "the rules hold whatever the king does" (seed: u32, plans: [(Grains, [Whim; 4]); 15]) {
