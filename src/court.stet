@@ -6,7 +6,7 @@ import ./crown { Deed, Refusal }
 import ./estates { Estate }
 import ./fortune
 import ./realm { Realm }
-import ./wording { issue_name, money, paragraph, pennies, tenths }
+import ./wording { issue_name, money, paragraph, pennies, tenths, wrap }
 import ./year { fatal_anger, fatal_leaks, reign_years }
 
 pub fn introduction(seed: u32) -> Text {
@@ -62,13 +62,17 @@ table mood(anger: Size) -> Str {
   else    => "near revolt"
 }
 
+const mood_columns = 53  // What's left of 80, after an estate's title, prices and anger.
+
 pub fn people(realm: Realm) -> Text {
   var rows: List<List<Text>> = [["", "Prices", "Anger"]]
   for estate in Estate.all {
     folk = realm.folk(estate)
     causes = folk.grievances.map((grievance, anger) => "{grievance.words} +{anger}")
     why = if causes.is_empty() { "" } else { " ({causes.join(", ")})" }
-    rows.push([estate.title, "{folk.price}%", "{folk.anger}", "{mood(folk.anger)}{why}"])
+    lines = wrap("{mood(folk.anger)}{why}", mood_columns)
+    rows.push([estate.title, "{folk.price}%", "{folk.anger}", lines[0]])
+    for line in lines[1..] { rows.push(["", "", "", line]) }
   }
 
   unicode.format_table(rows, [:left, :right, :right]).trim_end()

@@ -13,8 +13,10 @@ pub fn issue_name(year: Size) -> Text {
   if year == 0 { "old" } else { "y{year}" }
 }
 
-pub fn paragraph(text: Str) -> Text {
-  wrapping.at_spaces(text, 78.0, word => F64(word.char_count())).join("\n")
+pub fn wrap(text: Str, columns: Size) -> List<Text> {
+  wrapping.at_spaces(text, F64(columns), word => F64(word.char_count()))
 }
+
+pub fn paragraph(text: Str) -> Text { wrap(text, 78).join("\n") }
 
 expect money(2401) == "1,200.5d" and money(0) == "0d"
