@@ -108,6 +108,13 @@ fn melt(edit realm: Realm, year: Size, wanted: Size?) -> Deed {
     == ((old realm).issue_of(year) is some(id)
       and max(wanted else 1, 1) <= was.issues[id].at(:treasury))
 
+  // Just the coins that were ordered go into the pot.
+  claim if succeeds and (old realm).issue_of(year) is some(id) {
+    held = was.issues[id].at(:treasury)
+    realm.coinage.issues[id].at(:treasury) == held - (wanted else held)
+      and realm.coinage.bullion == was.bullion + (wanted else held) * was.issues[id].grains
+  }
+
   id = realm.issue_of(year) else fail Refusal.no_such_issue
   held = realm.coinage.issues[id].at(:treasury)
   coins = wanted else held
@@ -156,11 +163,12 @@ fn pay_wages(edit realm: Realm, wanted: Size?) -> Deed {
   spec most = min((old realm).wages_owed, (old realm).coinage.value_at(:treasury))
   claim succeeds == ((old realm).wages_owed > 0 and (wanted else 1) <= most)
 
-  // The debt falls by what reached the soldiers, and by no more.
+  // The soldiers get what was ordered, to within a coin, and the debt falls by just that.
   claim if succeeds {
     paid =
       payments.value_gained((old realm).coinage.issues, realm.coinage.issues, :purse(:soldiers))
-    paid >= (wanted else most) and realm.wages_owed == max((old realm).wages_owed - paid, 0)
+    (wanted else most) <= paid < (wanted else most) + 4
+      and realm.wages_owed == max((old realm).wages_owed - paid, 0)
   }
 
   owed = realm.wages_owed
@@ -180,9 +188,14 @@ fn repair(edit realm: Realm, wanted: Size?) -> Deed {
     == ((wanted else 1) <= (old realm).leaks
       and (wanted else 1) * price <= (old realm).coinage.value_at(:treasury))
 
-  // The merchants are paid for every leak that's mended.
-  claim payments.value_gained((old realm).coinage.issues, realm.coinage.issues, :purse(:merchants))
-    >= ((old realm).leaks - realm.leaks) * price
+  // The masons mend as many leaks as were ordered, or else as many as they can be paid for.
+  spec most = min((old realm).leaks, (old realm).coinage.value_at(:treasury) / price)
+  claim if succeeds { realm.leaks == (old realm).leaks - (wanted else most) }
+
+  // The merchants are paid for every leak that's mended, to within a coin.
+  claim ((old realm).leaks - realm.leaks) * price
+    <= payments.value_gained((old realm).coinage.issues, realm.coinage.issues, :purse(:merchants))
+    < ((old realm).leaks - realm.leaks) * price + 4
 
   each_leak = realm.repair_cost()
   funds = realm.coinage.value_at(:treasury)
