@@ -59,6 +59,22 @@ pub fn obey(edit realm: Realm, order: Order) -> Deed {
   claim realm.has_proclaimed
     == ((old realm).has_proclaimed or (succeeds and order is :proclaim(_, _)))
 
+  // A coin's value changes only when its own issue is proclaimed, and then to what was ordered.
+  claim every id, issue in (old realm).coinage.issues {
+    realm.coinage.issues[id].face == match order {
+      :proclaim(year, face) if succeeds and year == issue.year => face
+      else => issue.face
+    }
+  }
+
+  // No order sets a price or ends the year. Only wages clear the debt, and only masons mend leaks.
+  claim realm.year == (old realm).year and every estate: Estate {
+    realm.people[Int(estate)].price == (old realm).people[Int(estate)].price
+  }
+
+  claim order is :pay(_) or realm.wages_owed == (old realm).wages_owed
+  claim order is :repair(_) or realm.leaks == (old realm).leaks
+
   // The king pays by the truth, and only a recall moves coins in any other way.
   claim never uses coinage.Coinage.move except [payments.pay, recall.Plan.carry_out]
   claim before payments.pay(_, beliefs, from, _, _, _) { (old realm).is_believed_at(from, beliefs) }
