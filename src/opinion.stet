@@ -20,6 +20,13 @@ pub fn worth(belief: Belief, face: Face) -> Worth {
 pub fn first_impression(estate: Estate, usual: Belief, grains: Grains) -> Belief {
   claim (result - truth(grains)).abs() <= 10 * estate.fooled_by
   claim if (usual - truth(grains)).abs() <= 10 * estate.fooled_by { result == usual }
+  claim if usual > truth(grains) + 10 * estate.fooled_by {
+    result == truth(grains) + 10 * estate.fooled_by
+  }
+
+  claim if usual < truth(grains) - 10 * estate.fooled_by {
+    result == truth(grains) - 10 * estate.fooled_by
+  }
 
   usual.clamp(truth(grains) - 10 * estate.fooled_by, truth(grains) + 10 * estate.fooled_by)
 }
