@@ -118,7 +118,7 @@ spec fn has_learned(
   }
 }
 
-// People only learn about coins that they hold, or that passed through their hands this year.
+// People only learn about coins that they still hold, or that they were paid in trade this year.
 pub fn discover(edit realm: Realm) {
   claim identical(realm, Realm { ..old realm, people: realm.people })
   claim every estate: Estate {
