@@ -2,10 +2,10 @@
 import server/scenarios { run_command }
 
 // Returns what a game prints when these lines are typed.
-fn play(input: Str) -> Text {
+fn play(input: Str, seed: u32 = 1) -> Text {
   var output = ""
   scenarios.run(main, autostart: false, () => {
-    run = run_command("--seed 1", input: input)
+    run = run_command("--seed {seed}", input: input)
     expect run.exit_code == 0 and run.stderr == ""
     output = run.stdout
   })
@@ -81,4 +81,31 @@ test "last year's account reads the same after this year's orders" with scenario
 test "an estate with many grievances still fits in 80 columns" with scenarios {
   output = play("mint 12\npay 450\nnext\nmint 12\npay 900\nrecall old\nproclaim y2 0.5\n")
   expect output.lines().filter(line => line.size > 80) == []
+}
+
+// Plays reign 29 up to its drought in year 4, and then these lines.
+fn play_from_drought(input: Str) -> Text {
+  opening = "mint 24\npay\nrepair\nnext\nmint 24\npay\nnext\nmint 24\npay\nrepair 2\nnext\n"
+  play(opening + input, seed: 29)
+}
+
+// The leaks that each year began with.
+fn leaks_shown(output: Str) -> List<Int> {
+  output.lines().filter_map(line => (try line.strip_prefix("Roof: ")).cut(' ').0.to_int())
+}
+
+test "a roof with 20 leaks keeps through a drought, as the omen says" with scenarios {
+  output = play_from_drought("pay\nnext\n")
+  expect output.contains("Year 4 of 15 =====\nDrought. The roof will keep")
+  expect leaks_shown(output) == [11, 10, 14, 20, 20]
+  expect output.contains("Cheats will be found out.\nTreasury: 1,440d")
+}
+
+test "a drought leaves what the masons left, and leaks breed again the year after" with scenarios {
+  fallen = play_from_drought("pay\nrepair 1\nnext\npay\nnext\n")
+  expect leaks_shown(fallen) == [11, 10, 14, 20, 19]
+  expect fallen.contains("The reign ends in year 5 =====\nThe roof comes down")
+
+  standing = play_from_drought("pay\nrepair 2\nnext\npay\nnext\n")
+  expect leaks_shown(standing) == [11, 10, 14, 20, 18, 24]
 }
