@@ -5,6 +5,7 @@ import ./court
 import ./crown { Order }
 import ./epitaph
 import ./estates { Estate }
+import ./fortune
 import ./realm { Realm }
 import ./wording { issue_name }
 import ./year
@@ -134,11 +135,50 @@ fn check_printed_account(opening: [Issue], ordered: [Issue], realm: Realm) {
   expect rows.has("Silver in grains: {count} = 240,000.")
 }
 
+// How far all the people's beliefs are from the truth, in tenths of a grain.
+fn deception(realm: Realm) -> Int {
+  var total = 0
+  for id, issue in realm.coinage.issues {
+    total += realm.people.sum(folk => (folk.beliefs[id] - 10 * issue.grains).abs())
+  }
+
+  total
+}
+
+// Checks what the omen promised, by comparing the year with how it would have gone if it were calm.
+fn check_omen(before: Realm, after: Realm) {
+  expect court.situation(before).contains(fortune.omen(before.fortune()))
+
+  var calm = copy before
+  calm.fortunes[calm.year - 1] = :calm
+  calm_wages = calm.wages()
+  _ = year.pass(edit calm)
+  calm_toll = calm.coinage.bullion - before.coinage.bullion
+  toll = after.coinage.bullion - before.coinage.bullion
+  extra_tax = after.coinage.value_at(:treasury) - calm.coinage.value_at(:treasury)
+
+  // Farmers whose last coin goes on the lower of two rents pay the same under either.
+  match before.fortune() {
+    :calm => expect after.leaks > before.leaks
+    :gales => expect after.leaks > calm.leaks
+    :drought => {
+      expect after.leaks == before.leaks
+      expect if wealth(after, :farmers) > 0 { extra_tax < 0 } else { extra_tax == 0 }
+    }
+    :raiders => expect 2 * before.wages() == 3 * calm_wages
+    :plenty => expect if wealth(calm, :farmers) > 0 { extra_tax > 0 } else { extra_tax == 0 }
+    :pirates => expect toll == 0
+    :wool_boom => expect toll == 4 * calm_toll and toll > 0
+    :assayer => expect deception(after) <= deception(calm)
+  }
+}
+
 // A king who falls is put back on the throne, so that the worst of coinages get their 15 years too.
 fn end_year(edit realm: Realm, opening: [Issue]) {
   before = copy realm
   ending = year.pass(edit realm)
   check_step(before, realm)
+  check_omen(before, realm)
   check_printed_account(opening, before.coinage.issues, realm)
   expect is_readable(court.annual_account(realm)) and is_readable(court.assay(realm))
   if ending is some(end) {
@@ -168,4 +208,26 @@ test "the rules hold whatever the king does" (seed: u32, plans: [(Grains, [Whim;
     if issue.year == 0 { check_travels(lines, 6800, 1000) } else { check_travels(lines, 0, 0) }
     expect issue.at(:abroad) == (lines.last()?.abroad else 0)
   }
+}
+
+test "farmers whom the king has ruined pay only what they have, even in a year of plenty" {
+  years: List<List<Order>> = [
+    [:melt_all, :mint(23, none), :pay(none), :repair(4)],
+    [:melt_all, :mint(10, none), :proclaim(1, 3), :pay(none)],
+    [:repair(5)],
+  ]
+
+  var realm = Realm.new(3)
+  for orders in years {
+    for order in orders { give(edit realm, order) }
+    expect year.pass(edit realm) is none
+  }
+
+  give(edit realm, :mint(4, none))
+  give(edit realm, :proclaim(0, 1))
+  give(edit realm, :recall(1))
+  before = copy realm
+  _ = year.pass(edit realm)
+  expect before.fortune() == :plenty and wealth(realm, :farmers) == 0
+  check_omen(before, realm)
 }

@@ -57,6 +57,15 @@ pub fn pass(edit realm: Realm) -> Ending? {
       and realm.wages_owed == (old realm).wages_owed + realm.wages()
   }
 
+  // A drought leaves the roof as the masons left it. Any other year opens its weather's leaks, and
+  // one more for every four that were open.
+  spec weather = (old realm).fortune()
+  spec unmended = (old realm).leaks
+  claim realm.leaks == unmended + if weather == :drought { 0 } else { weather.leaks + unmended / 4 }
+
+  // A king who trusts the drought's omen never loses his roof that year.
+  claim if weather == :drought and unmended < 25 { result != :roof_fell }
+
   // The reign goes on just while the roof stands, nobody rises and the king has years left.
   claim (result is none) == (is_standing(realm) and (old realm).year < 15)
   claim (result == :old_age) == (is_standing(realm) and (old realm).year >= 15)
