@@ -7,7 +7,7 @@
 - Spending the poorest first can waste small coins. Someone who owes 1d, and holds a poor halfpenny and a good twopence, hands over both. So does the king: after `mint 1 1` and `proclaim y1 0.5`, `pay 1` pays 1.5d. Should the payer keep a coin that isn't needed? A poorer coin would then stay while a better one left.
 - People learn nothing about a coin that they held at the year's start and spent entirely in trade, unless they were also paid some. Should spending a coin teach them too? Prices would then tend to rise sooner.
 - The anger that an order causes fades by 15% before that same year is judged, so a king can type `next` at up to 117 and survive. Should it count in full until the year after?
-- The drought's omen says "The roof will keep", but open leaks still breed, so a roof with 20 falls in that year. Should a drought stop that, or should the omen promise less?
+- The omen of plenty says that "the farmers will pay more rent", but farmers who have no more than the usual rent can't. A king can bring that about by crying their coins down. Rule 4 outranks rule 8 there, so they pay all that they have. Should the omen say "owe"?
 
 ## Rules that must always hold
 1. Not a grain of silver appears or vanishes. Coins, bullion and exports always add up to the same total.
@@ -17,6 +17,7 @@
 5. People's beliefs only ever move toward the truth, and prices follow what they believe.
 6. The annual account adds up: every coin that went into a hoard or abroad is still there, or is shown coming back. No later order changes it.
 7. An order that's refused or mistyped changes nothing.
+8. What an omen promises is what that year does.
 
 ## Other rules that a player would notice
 - After `next`, people trade at home, trade abroad, learn about their coins, pay taxes, hoard and set prices, in that order.
@@ -28,7 +29,7 @@
 - Each year a price moves halfway to what the seller's takings are believed to be worth. It never falls below the coronation's.
 - The farmers' and soldiers' taxes are fixed in pence, and only the merchants' rise with prices. Tax that can't be paid is forgiven. Unpaid wages carry over.
 - Anger comes from rising prices, going without, arrears, recalls and crying a coin down, and fades by 15% at each `next`, before the people's year adds to it. An estate that ends a year at 100 deposes the king.
-- Each year the weather opens some leaks, and every four open leaks breed another. The roof falls in at 25.
+- In a drought no leak opens and none breeds. In any other year the weather opens some, and every four open leaks breed another. The roof falls in at 25.
 - A recall makes people look hard at the new coin. If they think it worse, they bury half of what's in their purses and keep their hoards. It's refused whole if the crown can't replace what would come in.
 - Every reign opens with a quiet year, raiders and gales. The seed only shuffles the other twelve years.
 - A king who survives is scored out of 100: 50 for the real silver in the money in use, 25 for the roof and 25 for the peace.

@@ -2,17 +2,18 @@
 import random
 
 // `years` is how often it comes after the opening years. `leaks` is how many the weather opens, and
-// `scrutiny` is added to everyone's shrewdness. The other columns are percentages of the usual.
+// open ones breed only if it `is_wet`. `scrutiny` is added to everyone's shrewdness. The other
+// columns are percentages of the usual.
 pub table Fortune | years: Size | leaks: Size | wages: Size | rent: Size | toll: Size
-    | scrutiny: Size {
-  calm      | 3 | 2 | 100 | 100 | 100 | 0
-  gales     | 1 | 5 | 100 | 100 | 100 | 0
-  drought   | 1 | 0 | 100 | 70  | 100 | 0
-  raiders   | 1 | 2 | 150 | 100 | 100 | 0
-  plenty    | 2 | 2 | 100 | 140 | 100 | 0
-  pirates   | 1 | 2 | 100 | 100 | 0   | 0
-  wool_boom | 1 | 2 | 100 | 100 | 400 | 0
-  assayer   | 2 | 2 | 100 | 100 | 100 | 40
+    | scrutiny: Size | is_wet: Bool {
+  calm      | 3 | 2 | 100 | 100 | 100 | 0  | true
+  gales     | 1 | 5 | 100 | 100 | 100 | 0  | true
+  drought   | 1 | 0 | 100 | 70  | 100 | 0  | false
+  raiders   | 1 | 2 | 150 | 100 | 100 | 0  | true
+  plenty    | 2 | 2 | 100 | 140 | 100 | 0  | true
+  pirates   | 1 | 2 | 100 | 100 | 0   | 0  | true
+  wool_boom | 1 | 2 | 100 | 100 | 400 | 0  | true
+  assayer   | 2 | 2 | 100 | 100 | 100 | 40 | true
 }
 
 pub table omen(fortune: Fortune) -> Str {

@@ -176,7 +176,7 @@ fn Model.pass(edit self, fortune: Fortune, wages_owed: Int) {
   @pay_taxes(fortune)
   for estate in 0..3 { @hoard_and_reprice(estate) }
   for edit coin in @coins { coin.taken = [0, 0, 0] }
-  @leaks += fortune.leaks + @leaks / 4
+  if fortune != :drought { @leaks += fortune.leaks + @leaks / 4 }
 }
 
 // An issue that has any value, lies anywhere, and is believed to hold anything.

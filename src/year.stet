@@ -113,7 +113,10 @@ fn close_accounts(edit realm: Realm) {
 }
 
 // Wet timber rots, so leaks breed more leaks.
-fn new_leaks(realm: Realm) -> Size { realm.fortune().leaks + realm.leaks / 4 }
+fn new_leaks(realm: Realm) -> Size {
+  bred = if realm.fortune().is_wet { realm.leaks / 4 } else { 0 }
+  realm.fortune().leaks + bred
+}
 
 // A disaster in the last year still counts.
 fn ending(realm: Realm) -> Ending? {
