@@ -109,3 +109,24 @@ test "a drought leaves what the masons left, and leaks breed again the year afte
   standing = play_from_drought("pay\nrepair 2\nnext\npay\nnext\n")
   expect leaks_shown(standing) == [11, 10, 14, 20, 18, 24]
 }
+
+// An estate's anger, each time that it was shown.
+fn anger_shown(output: Str, title: Str) -> List<Int> {
+  output.lines().filter_map(line => (try (try line.strip_prefix(title)).words().get(1)).to_int())
+}
+
+test "a king survives next at 102 anger, and the introduction and help say why" with scenarios {
+  output = play("mint 20\nnext\npay\nproclaim y1 0.5\nnext\nhelp\n", seed: 29)
+  expect anger_shown(output, "Soldiers").last_items(2) == [102, 86]
+  expect output.contains("Year 3 of 15")
+  expect output.words().list().join(" ").count("anger first fades by 15%") == 2
+  expect output.lines().filter(line => line.size > 80) == []
+}
+
+test "anger that's still 100 or more once it has faded deposes the king" with scenarios {
+  output = play("pay\nproclaim old 0.5\nnext\n", seed: 2)
+  expect anger_shown(output, "Farmers") == [0, 125, 106]
+  expect anger_shown(output, "Merchants") == [0, 125, 106]
+  expect anger_shown(output, "Soldiers") == [0, 125, 121]
+  expect output.contains("The reign ends in year 1 =====\nThe soldiers mutiny")
+}
