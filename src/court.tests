@@ -1,3 +1,4 @@
+import ./commands
 import ./opinion
 import ./realm { Grievance }
 
@@ -32,5 +33,34 @@ test "the people's table fits in 80 columns, and names every grievance" (
     causes = folk.grievances.map((grievance, anger) => "{grievance.words} +{anger}").join(", ")
     why = if causes.is_empty() { "" } else { " ({causes})" }
     expect words.contains("{estate.title} {folk.price}% {folk.anger} {mood(folk.anger)}{why}")
+  }
+}
+
+// The number that follows a phrase, and the text after it.
+fn number_after(text: Str, phrase: Str) -> (Int, Text) {
+  rest = text.cut_text(phrase).1 else panic("the player isn't told: {phrase}")
+  end = rest.skip(0, ascii_set("0123456789"))
+  (rest[..end].to_int() else panic("not a number"), rest[end..])
+}
+
+test "a player who goes by the introduction or by help foresees every uprising, and no other" {
+  told = each(introduction(1), commands.help_text).words().list().join(" ")
+  (fade, rest) = number_after(told, "At next, anger first fades by ")
+  (limit, _) = number_after(rest, "grievances are then added, and an estate that's then at ")
+
+  // The year may bring arrears, dearer prices, both or neither.
+  var ordered = Realm.new(1)
+  _ = crown.obey(edit ordered, :mint(each(24, 12), none))
+  _ = crown.obey(edit ordered, :pay(each(900, 1800)))
+
+  for estate in Estate.all {
+    for anger in 0..=150 {
+      var realm = copy ordered
+      realm.provoke(estate, :proclamation, anger)
+      ending = year.pass(edit realm)
+      foreseen = anger * (100 - fade) / 100 + realm.folk(estate).grievances.values().sum()
+      expect realm.folk(estate).anger == foreseen
+      expect ending == if foreseen >= limit { :uprising(estate) } else { none }
+    }
   }
 }
