@@ -1,6 +1,8 @@
 // Reads a line that the player typed.
 import ./coinage { Face, Grains, penny }
 import ./crown { Order }
+import ./wording { paragraph }
+import ./year { anger_rule }
 
 pub type Command = order(Order) | next | look | coins | account | follow(year: Size) | help | quit
 
@@ -30,6 +32,7 @@ pub const help_text = """
   Leave out an amount in brackets to do as much as you can. The year's first
   order to mint fixes its silver. A recall melts the coins that come in, and
   you keep or make up the difference. You always spend your poorest coins first.
+  {paragraph(anger_rule)}
   """
 
 // Commas may stand only where the game prints its own, so that 12,5 isn't taken for 125.

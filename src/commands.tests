@@ -1,5 +1,3 @@
-import ./wording
-
 test "orders are read in any case, with any spacing" {
   expect parse("mint 18") == :order(:mint(18, none))
   expect parse("  MINT   1\t1,200 ") == :order(:mint(1, 1200))

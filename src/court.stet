@@ -7,7 +7,7 @@ import ./estates { Estate }
 import ./fortune
 import ./realm { Realm }
 import ./wording { issue_name, money, paragraph, pennies, tenths, wrap }
-import ./year { fatal_anger, fatal_leaks, reign_years }
+import ./year { anger_rule, fatal_leaks, reign_years }
 
 pub fn introduction(seed: u32) -> Text {
   paragraphs = [
@@ -16,8 +16,7 @@ pub fn introduction(seed: u32) -> Text {
       + "and a roof with rather a lot of sky in it. The taxes will barely pay the soldiers. But "
       + "you own the mint, and who would miss a few grains?",
     "Survive {reign_years} years. Leaks breed leaks, and the roof falls in at {fatal_leaks}. "
-      + "Anyone who ends a year with {fatal_anger} anger will depose you. History will judge the "
-      + "coin that you leave.",
+      + "{anger_rule} History will judge the coin that you leave.",
     "You might begin with these, one to a line: melt all, mint 18, pay, repair, next.",
   ]
 

@@ -45,7 +45,7 @@ fn number_after(text: Str, phrase: Str) -> (Int, Text) {
 
 test "a player who goes by the introduction or by help foresees every uprising, and no other" {
   told = each(introduction(1), commands.help_text).words().list().join(" ")
-  (fade, rest) = number_after(told, "At next, anger first fades by ")
+  (fade, rest) = number_after(told, "When you type next, anger first fades by ")
   (limit, _) = number_after(rest, "grievances are then added, and an estate that's then at ")
 
   // The year may bring arrears, dearer prices, both or neither.

@@ -21,8 +21,10 @@ pub data Folk {
   grievances: Map<Grievance, Int> = Map(),  // The anger that each has caused lately.
 }
 
+pub const anger_fade_percent = 15
+
 pub fn Folk.cool_down(edit self) {
-  @anger -= (@anger * 15).ceil_div(100)
+  @anger -= (@anger * anger_fade_percent).ceil_div(100)
   @grievances.clear()
 }
 
