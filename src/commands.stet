@@ -29,9 +29,10 @@ pub const help_text = """
   follow ISSUE           follow one issue through every year's account
   coins                  see what's in each issue, and what people think is
   quit                   abdicate
-  Leave out an amount in brackets to do as much as you can. The year's first
-  order to mint fixes its silver. A recall melts the coins that come in, and
-  you keep or make up the difference. You always spend your poorest coins first.
+  Leave out an amount in brackets, or type all for it, to do as much as you can.
+  The year's first order to mint fixes its silver. A recall melts the coins that
+  come in, and you keep or make up the difference. You always spend your poorest
+  coins first.
   {paragraph(anger_rule)}
   """
 
@@ -68,15 +69,15 @@ pub fn parse(line: Str) -> Command {
   lower = line.lower_ascii()
   match lower.words().list() {
     ["mint"] => fail Mistake.grains
-    ["mint", grains] => :order(:mint(parse_grains(grains), none))
+    ["mint", grains] | ["mint", grains, "all"] => :order(:mint(parse_grains(grains), none))
     ["mint", grains, coins] => :order(:mint(parse_grains(grains), parse_amount(coins)))
     ["melt"] | ["recall"] | ["follow"] => fail Mistake.issue
     ["melt", "all"] => :order(:melt_all)
-    ["melt", issue] => :order(:melt(parse_issue(issue), none))
+    ["melt", issue] | ["melt", issue, "all"] => :order(:melt(parse_issue(issue), none))
     ["melt", issue, coins] => :order(:melt(parse_issue(issue), parse_amount(coins)))
-    ["pay"] => :order(:pay(none))
+    ["pay"] | ["pay", "all"] => :order(:pay(none))
     ["pay", pence] => :order(:pay(parse_pence(pence)))
-    ["repair"] => :order(:repair(none))
+    ["repair"] | ["repair", "all"] => :order(:repair(none))
     ["repair", leaks] => :order(:repair(parse_amount(leaks)))
     ["recall", issue] => :order(:recall(parse_issue(issue)))
     ["proclaim"] | ["proclaim", _] => fail Mistake.face

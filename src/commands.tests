@@ -75,3 +75,16 @@ test "an amount is read just when it's a well-formed number, and as that number"
 test "every sum that the game prints is read back" (halfpence: Size) {
   expect parse("pay {wording.money(halfpence)}") == :order(:pay(halfpence))
 }
+
+test "all means just what leaving the amount out does" (grains: Grains, issue: Size) {
+  for order in ["mint {grains}", "melt y{issue}", "melt old", "pay", "repair"] {
+    expect parse("{order} all") == parse(order) and parse("{order} ALL") == parse(order)
+  }
+}
+
+test "all is a mistake wherever an amount can't be left out" {
+  expect parse(each("mint all", "mint all all", "mint 25 all")) fails :grains
+  expect parse(each("recall all", "follow all", "melt all all", "proclaim all 2")) fails :issue
+  expect parse("proclaim old all") fails :pence
+  expect parse(each("pay all all", "repair 2 all", "mint 20 5 all", "next all")) fails :unknown
+}

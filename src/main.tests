@@ -130,3 +130,20 @@ test "anger that's still 100 or more once it has faded deposes the king" with sc
   expect anger_shown(output, "Soldiers") == [0, 125, 121]
   expect output.contains("The reign ends in year 1 =====\nThe soldiers mutiny")
 }
+
+test "all does as much as can be done, and is refused as the bare order is" with scenarios {
+  output = play("mint 20 all\npay all\nrepair all\nmelt old all\nrepair all\n")
+  expect output.contains("The mint strikes 480 pennies of 20 grains.")
+  expect output.contains("The soldiers take 900d")
+  expect output.contains("The masons mend 4 leaks for 400d, leaving 7.")
+  expect output.contains("You melt 80 pennies down to 1,920 grains.")
+  expect output.ends_with("That takes 100d, which is more than the treasury holds.\n")
+  expect output == play("mint 20\npay\nrepair\nmelt old\nrepair\n")
+}
+
+test "all in place of grains, an issue or a coin's value changes nothing" with scenarios {
+  output = play("mint all\nrecall all\nproclaim old all\nlook\n")
+  mistakes: List<commands.Mistake> = [:grains, :issue, :pence]
+  advice = mistakes.map(mistake => mistake.advice).join("\n")
+  expect output.ends_with("{advice}\n{court.situation(Realm.new(1))}\n")
+}
