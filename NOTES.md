@@ -1,11 +1,6 @@
 # Notes
 
 ## Open questions about the spec
-- The spec gives no ending. A reign here lasts 15 years, unless the roof falls in or the people rise first.
-- It doesn't say where new silver comes from. There's no mine: the realm and its neighbours share a fixed stock, and "exports" are the part that lies abroad.
-- It doesn't say how a recall is paid for. Here it's a recoinage: the owners get this year's pennies at the proclaimed value, and the crown keeps or makes up the difference in silver.
-- Spending the poorest first can waste small coins. Someone who owes 1d, and holds a poor halfpenny and a good twopence, hands over both. So does the king: after `mint 1 1` and `proclaim y1 0.5`, `pay 1` pays 1.5d. Should the payer keep a coin that isn't needed? A poorer coin would then stay while a better one left.
-- People learn nothing about a coin that they held at the year's start and spent entirely in trade, unless they were also paid some. Should spending a coin teach them too? Prices would then tend to rise sooner.
 - The omen of plenty says that "the farmers will pay more rent", but farmers who have no more than the usual rent can't. A king can bring that about by crying their coins down. Rule 4 outranks rule 8 there, so they pay all that they have. Should the omen say "owe"?
 
 ## Rules that must always hold
@@ -19,16 +14,20 @@
 8. What an omen promises is what that year does.
 
 ## Other rules that a player would notice
+- A reign lasts 15 years, unless the roof falls in or the people rise first.
+- There's no mine. The realm and its neighbours share a fixed stock of silver, and "exports" are the part that lies abroad.
 - After `next`, people trade at home, trade abroad, learn about their coins, pay taxes, hoard and set prices, in that order.
-- A new penny is taken to be like those already in the purse, to within 4 grains for merchants, 6 for soldiers and 8 for farmers. Merchants then learn fastest and farmers slowest, and only about coins that they were paid in trade that year, or still hold after trading.
+- A new penny is taken to be like those already in the purse, to within 4 grains for merchants, 6 for soldiers and 8 for farmers. Merchants then learn fastest and farmers slowest, and only about coins that they were paid in trade that year, or still hold after trading. So they learn nothing of a coin that they spent entirely in trade and weren't paid that year.
 - "Poorest" means the least believed silver for the proclaimed value. A tie goes to the newer issue. The king and foreigners know the truth.
 - Nobody gives change, so a payment is rounded up to a whole coin.
+- The poorest coin goes first, even where that wastes a small one. Someone who owes 1d, and holds a poor halfpenny and a good twopence, hands over both. So does the king.
 - People bury some of the coins that they think better than those they're paid in. They dig them up when their purse runs short, or once they seem no better.
 - Merchants ship their best coins to foreigners who weigh them, and pass their worst at a border fair. Foreigners buy wool with the worst that they hold, and pay the crown a toll of 2,400 grains in bars.
 - Each year a price moves halfway to what the seller's takings are believed to be worth. It never falls below the coronation's.
 - The farmers' and soldiers' taxes are fixed in pence, and only the merchants' rise with prices. Tax that can't be paid is forgiven. Unpaid wages carry over.
 - Anger comes from rising prices, going without, arrears, recalls and crying a coin down. At `next` it first fades by 15%, even what that year's orders caused, and what's left is rounded down. The year's own grievances are then added, and an estate that's then at 100 or more deposes the king. The introduction and `help` both say so.
 - In a drought no leak opens and none breeds. In any other year the weather opens some, and every four open leaks breed another. The roof falls in at 25.
+- A recall is a recoinage: the owners get this year's pennies at the proclaimed value, and the crown keeps or makes up the difference in silver.
 - A recall makes people look hard at the new coin. If they think it worse, they bury half of what's in their purses and keep their hoards. It's refused whole if the crown can't replace what would come in.
 - Every reign opens with a quiet year, raiders and gales. The seed only shuffles the other twelve years.
 - A king who survives is scored out of 100: 50 for the real silver in the money in use, 25 for the roof and 25 for the peace.
