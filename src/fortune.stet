@@ -21,7 +21,7 @@ pub table omen(fortune: Fortune) -> Str {
   :gales     => "The almanac promises gales. The roof will suffer."
   :drought   => "Drought. The roof will keep, but the farmers' rent will fall short."
   :raiders   => "Raiders are on the border, and the soldiers want half as much again."
-  :plenty    => "The barley stands tall, and the farmers will pay more rent."
+  :plenty    => "The barley stands tall, and the farmers will owe more rent."
   :pirates   => "Pirates hold the strait. No toll of bullion will come this year."
   :wool_boom => "All Flanders wants wool. The toll will bring four times the bullion."
   :assayer   => "A Lombard is touring the fairs with his scales. Cheats will be found out."

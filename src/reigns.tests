@@ -229,5 +229,6 @@ test "farmers whom the king has ruined pay only what they have, even in a year o
   before = copy realm
   _ = year.pass(edit realm)
   expect before.fortune() == :plenty and wealth(realm, :farmers) == 0
+  expect court.situation(before).contains("the farmers will owe more rent.")
   check_omen(before, realm)
 }
