@@ -21,6 +21,7 @@ pub const help_text = """
   melt all               melt the whole treasury down
   pay [PENCE]            pay the soldiers' wages
   repair [LEAKS]         have the castle's roof mended
+  build [COURSES]        lay courses of stone on the cathedral
   recall ISSUE           swap the people's coins of an issue for this year's
   proclaim ISSUE PENCE   declare each coin of an issue worth 0.5, 1, 1.5 or 2d
   next                   end the year
@@ -79,6 +80,8 @@ pub fn parse(line: Str) -> Command {
     ["pay", pence] => :order(:pay(parse_pence(pence)))
     ["repair"] | ["repair", "all"] => :order(:repair(none))
     ["repair", leaks] => :order(:repair(parse_amount(leaks)))
+    ["build"] | ["build", "all"] => :order(:build(none))
+    ["build", courses] => :order(:build(parse_amount(courses)))
     ["recall", issue] => :order(:recall(parse_issue(issue)))
     ["proclaim"] | ["proclaim", _] => fail Mistake.face
     ["proclaim", issue, pence] => :order(:proclaim(parse_issue(issue), parse_face(pence)))

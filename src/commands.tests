@@ -26,7 +26,8 @@ test "a coin can be proclaimed at a halfpenny to twopence" {
 }
 
 test "any amount or issue is either read or named as a mistake" (word: Text) {
-  line = each("mint", "mint 9", "melt", "pay", "repair", "recall", "proclaim old") + " " + word
+  line =
+    each("mint", "mint 9", "melt", "pay", "repair", "build", "recall", "proclaim old") + " " + word
   _ = parse(line) catch mistake {
     expect not mistake.advice.is_empty()
     return
@@ -62,11 +63,15 @@ test "an amount is read just when it's a well-formed number, and as that number"
     if is_whole_number(word) {
       number = word.replace(",", "").to_int() else panic("not a number")
       expect parse("repair {word}") == :order(:repair(number))
+      expect parse("build {word}") == :order(:build(number))
       expect parse("melt old {word}") == :order(:melt(0, number))
       expect parse("mint 9 {word}") == :order(:mint(9, number))
       expect parse("pay {word}.5d") == :order(:pay(2 * number + 1))
     } else {
-      for order in ["repair", "melt old", "mint 9"] { expect parse("{order} {word}") fails :amount }
+      for order in ["repair", "build", "melt old", "mint 9"] {
+        expect parse("{order} {word}") fails :amount
+      }
+
       for order in ["pay", "proclaim old"] { expect parse("{order} {word}") fails :pence }
     }
   }
@@ -77,7 +82,7 @@ test "every sum that the game prints is read back" (halfpence: Size) {
 }
 
 test "all means just what leaving the amount out does" (grains: Grains, issue: Size) {
-  for order in ["mint {grains}", "melt y{issue}", "melt old", "pay", "repair"] {
+  for order in ["mint {grains}", "melt y{issue}", "melt old", "pay", "repair", "build"] {
     expect parse("{order} all") == parse(order) and parse("{order} ALL") == parse(order)
   }
 }

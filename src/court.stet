@@ -1,6 +1,7 @@
 // What the king is told while he gives his orders.
 import unicode
 import ./account
+import ./cathedral { Part, yearly_courses }
 import ./coinage { Issue, penny }
 import ./crown { Deed, Refusal }
 import ./estates { Estate }
@@ -89,6 +90,12 @@ fn treasury(realm: Realm) -> Text {
     + "\nBullion: {realm.coinage.bullion.with_noun("grain")}."
 }
 
+table consecration(part: Part) -> Str {
+  :choir  => "The choir is finished, and the plate will go round from this year on."
+  :shrine => "The shrine is finished, and pilgrims will come from this year on."
+  :spire  => "The spire is finished, and with it the cathedral."
+}
+
 // Says what was done, what the crown has left, and how the people took an order that touches them.
 pub fn confirm(deed: Deed, realm: Realm) -> Text {
   done = match deed {
@@ -99,6 +106,11 @@ pub fn confirm(deed: Deed, realm: Realm) -> Text {
       "The soldiers take {money(halfpence)}, and are owed {money(realm.wages_owed)}."
     :repaired(leaks, halfpence) =>
       "The masons mend {leaks.with_noun("leak")} for {money(halfpence)}, leaving {realm.leaks}."
+    :built(courses, halfpence, finished) => {
+      news = if finished is some(part) { " {consecration(part)}" } else { "" }
+      "The masons lay {courses.with_noun("course")} for {money(halfpence)}, making "
+        + "{realm.cathedral.courses}.{news}"
+    }
     :proclaimed(year, face, grains) =>
       "The heralds cry the {issue_name(year)} penny at {money(face)}. "
         + "It still holds {grains.with_noun("grain")}."
@@ -146,6 +158,14 @@ pub fn refuse(refusal: Refusal) -> Text {
       "To replace those coins, the mint needs another {grains.with_noun("grain")} of bullion."
     :too_few_leaks(0) => "The roof doesn't leak."
     :too_few_leaks(leaks) => "The roof has only {leaks.with_noun("leak")}."
+    :no_courses => "An order to build is for at least one course."
+    :past_the_spire(0) => "The cathedral is finished, and there's nothing more to build."
+    :past_the_spire(unbuilt) => "The cathedral lacks only {unbuilt.with_noun("course")}."
+    :too_many_this_year(0) => "The masons have laid their {yearly_courses} courses for this year."
+    :too_many_this_year(allowance) =>
+      "The masons can lay only {allowance.with_noun("more course")} this year."
+    :merchants_short(left, due) => "The farmers give no change, so the merchants would get only "
+      + "{money(left)} of their {money(due)}."
   })
 }
 

@@ -1,4 +1,5 @@
 // The orders that the king can give, and what comes of each.
+import ./cathedral { Part }
 import ./coinage { Face, Grains }
 import ./estates { Estate }
 import ./payments
@@ -12,6 +13,7 @@ pub type Order =
   | melt_all
   | pay(halfpence: Size?)
   | repair(leaks: Size?)
+  | build(courses: Size?)
   | proclaim(year: Size, face: Face)
   | recall(year: Size)
 
@@ -20,6 +22,7 @@ pub type Deed =
   | melted(coins: Size, grains: Size)
   | paid(halfpence: Size)
   | repaired(leaks: Size, halfpence: Size)
+  | built(courses: Size, halfpence: Size, finished: Part?)
   | proclaimed(year: Size, face: Face, grains: Grains)
   | recalled(handed_in: Size, replacements: Size, hidden: Size)
 
@@ -31,6 +34,10 @@ pub type Refusal =
   | cannot_afford(halfpence: Size)
   | more_than_owed(halfpence: Size)
   | too_few_leaks(leaks: Size)
+  | no_courses
+  | past_the_spire(unbuilt: Size)
+  | too_many_this_year(allowance: Size)
+  | merchants_short(left: Size, due: Size)
   | already_proclaimed
   | same_face(face: Face)
   | no_dies
@@ -85,6 +92,7 @@ pub fn obey(edit realm: Realm, order: Order) -> Deed {
     :melt_all => melt_all(edit realm)
     :pay(halfpence) => pay_wages(edit realm, halfpence)
     :repair(leaks) => repair(edit realm, leaks)
+    :build(courses) => build(edit realm, courses)
     :proclaim(year, face) => proclaim(edit realm, year, face)
     :recall(year) => order_recall(edit realm, year)
   }
@@ -221,6 +229,46 @@ fn repair(edit realm: Realm, wanted: Size?) -> Deed {
 
   realm.leaks -= leaks
   :repaired(leaks, spend(edit realm, :merchants, leaks * each_leak))
+}
+
+// Why this many courses can't be laid now, or none if they can.
+fn obstacle(realm: Realm, courses: Size) -> Refusal? {
+  if courses == 0 { return :no_courses }
+  allowance = realm.cathedral.allowance()
+  if courses > allowance {
+    is_last = allowance == realm.cathedral.unbuilt()
+    return if is_last { :past_the_spire(allowance) } else { :too_many_this_year(allowance) }
+  }
+
+  carting = courses * realm.carting_cost()
+  stone = courses * realm.stone_cost()
+  funds = realm.coinage.value_at(:treasury)
+  if carting + stone > funds { return :cannot_afford(carting + stone) }
+
+  // The farmers are paid first and give no change, which can leave too little for the merchants.
+  known = payments.true_beliefs(realm.coinage)
+  left = funds - payments.outlay(realm.coinage.issues, known, :treasury, carting)
+  if left < stone { :merchants_short(left, stone) } else { none }
+}
+
+// The most courses that can be laid now, or none if not even one can.
+fn most_courses(realm: Realm) -> Size? {
+  for courses in reverse 1..=realm.cathedral.allowance() {
+    if obstacle(realm, courses) is none { return courses }
+  }
+
+  none
+}
+
+// A king who can lay nothing is told what stands in the way of one course.
+fn build(edit realm: Realm, wanted: Size?) -> Deed {
+  courses = wanted else most_courses(realm) else 1
+  if obstacle(realm, courses) is some(refusal) { fail refusal }
+
+  carting = spend(edit realm, :farmers, courses * realm.carting_cost())
+  stone = spend(edit realm, :merchants, courses * realm.stone_cost())
+  finished = realm.cathedral.lay(courses)
+  :built(courses, carting + stone, finished)
 }
 
 // Crying a coin down robs its holders at once. Crying it up is paid for later, in prices.

@@ -147,3 +147,47 @@ test "all in place of grains, an issue or a coin's value changes nothing" with s
   advice = mistakes.map(mistake => mistake.advice).join("\n")
   expect output.ends_with("{advice}\n{court.situation(Realm.new(1))}\n")
 }
+
+// What reign 29 answers to some orders in its first year.
+fn answers(input: Str) -> Text {
+  after_opening = play(input, seed: 29).cut_text("next ends the year)\n").1
+  (after_opening else panic("no opening")).trim_end()
+}
+
+test "three courses may be laid in a year, over all its orders" with scenarios {
+  expect answers("build 4\nbuild 0\nbuild 2\nbuild 2\nbuild all\nbuild\n") == """
+    The masons can lay only 3 more courses this year.
+    An order to build is for at least one course.
+    The masons lay 2 courses for 120d, making 2.
+      (Treasury 780d, bullion 9,600 grains.)
+    The masons can lay only 1 more course this year.
+    The masons lay 1 course for 60d, making 3.
+      (Treasury 720d, bullion 9,600 grains.)
+    The masons have laid their 3 courses for this year.
+    """
+}
+
+test "a short treasury builds what it can" with scenarios {
+  expect answers("pay 790\nbuild 2\nbuild\nbuild\n").ends_with("""
+      (Treasury 110d, bullion 9,600 grains.)
+    That takes 120d, which is more than the treasury holds.
+    The masons lay 1 course for 60d, making 1.
+      (Treasury 50d, bullion 9,600 grains.)
+    That takes 60d, which is more than the treasury holds.
+    """)
+}
+
+test "neither estate gives change for a course" with scenarios {
+  expect answers("proclaim old 1.5\nbuild 1\n").ends_with("""
+    The masons lay 1 course for 61.5d, making 1.
+      (Treasury 1,288.5d, bullion 9,600 grains.)
+    """)
+}
+
+test "a course is refused whole if paying the farmers leaves the merchants short" with scenarios {
+  orders = "proclaim old 1.5\nmelt old 860\n"
+  refusal = "The farmers give no change, so the merchants would get only 39d of their 40d.\n"
+  output = answers(orders + "build\nlook\nnext\n")
+  expect output.contains("(Treasury 60d, bullion 30,240 grains.)\n{refusal}")
+  expect output.replace(refusal, "") == answers(orders + "look\nnext\n")
+}

@@ -83,6 +83,23 @@ pub fn pay_by_weight(edit coinage: Coinage, beliefs: [Belief], from: Place, grai
   )
 }
 
+// The coins in a place, as their owner ranks them for a debt in halfpence.
+fn stacks_at(issues: [Issue], beliefs: [Belief], place: Place) -> List<Stack> {
+  List.filled_by(beliefs.size, id => {
+    issue = issues[id]
+    Stack { coins: issue.at(place), value: issue.face, dearness: worth(beliefs[id], issue.face) }
+  })
+}
+
+// The halfpence that `pay` would hand over, which can be more than is due, as nobody gives change.
+pub fn outlay(issues: [Issue], beliefs: [Belief], from: Place, due: Size) -> Size {
+  require beliefs.size == issues.size
+
+  stacks = stacks_at(issues, beliefs, from)
+  coins = spending.choose(stacks, due)
+  List.filled_by(coins.size, id => coins[id] * stacks[id].value).sum()
+}
+
 // Pays a debt in halfpence at the proclaimed values, and returns what's left unpaid.
 pub fn pay(
   edit coinage: Coinage,
@@ -114,11 +131,7 @@ pub fn pay(
       and value_gained((old coinage).issues, coinage.issues, to) < due + coinage.issues[id].face
   }
 
-  stacks = List.filled_by(beliefs.size, id => {
-    issue = coinage.issues[id]
-    Stack { coins: issue.at(from), value: issue.face, dearness: worth(beliefs[id], issue.face) }
-  })
-
+  stacks = stacks_at(coinage.issues, beliefs, from)
   unpaid = max(due - coinage.value_at(from), 0)
   coins = spending.choose(stacks, due)
   hand_over(edit coinage, coins, from, to, purpose)

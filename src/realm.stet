@@ -1,5 +1,6 @@
 // The state of a reign.
 import ./account
+import ./cathedral { Cathedral, carting_pence, stone_pence }
 import ./coinage { Coinage, Grains, Issue, Place, full_weight }
 import ./estates { Estate }
 import ./fortune { Fortune }
@@ -35,6 +36,7 @@ pub data Realm {
   coinage: Coinage,
   people: [Folk; 3],
   leaks: Size = 11,
+  cathedral: Cathedral = Cathedral.new(),
   wages_owed: Size = 0,               // In halfpence, with any arrears.
   has_proclaimed: Bool = false,       // The heralds ride out only once a year.
   accounts: List<account.Line> = [],  // The lines of every year that has ended.
@@ -89,6 +91,12 @@ pub fn Realm.wages(self) -> Size {
 
 // What the merchants ask for the lead and slate to mend one leak, in halfpence.
 pub fn Realm.repair_cost(self) -> Size { opinion.cost(100, @folk(:merchants).price) }
+
+// What the farmers ask to cart one course of the cathedral, in halfpence.
+pub fn Realm.carting_cost(self) -> Size { opinion.cost(carting_pence, @folk(:farmers).price) }
+
+// What the merchants ask for one course's stone, in halfpence.
+pub fn Realm.stone_cost(self) -> Size { opinion.cost(stone_pence, @folk(:merchants).price) }
 
 pub fn Realm.folk(self, estate: Estate) -> edit Folk { @people[Int(estate)] }
 

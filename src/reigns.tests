@@ -17,6 +17,7 @@ type Whim =
   | melt_all
   | pay(u16?)
   | repair
+  | build(u8?)
   | proclaim(age: u8, Face)
   | recall(age: u8)
 
@@ -28,6 +29,7 @@ fn order_for(whim: Whim, realm: Realm) -> Order {
     :melt_all => :melt_all
     :pay(halfpence) => :pay(halfpence.map(count => count))
     :repair => :repair(none)
+    :build(courses) => :build(courses.map(count => count % 5))
     :proclaim(age, face) => :proclaim(years[age % years.size], face)
     :recall(age) => :recall(years[age % years.size])
   }
@@ -192,13 +194,18 @@ fn end_year(edit realm: Realm, opening: [Issue]) {
   expect is_readable(court.situation(realm))
 }
 
-test "the rules hold whatever the king does" (seed: u32, plans: [(Grains, [Whim; 4]); 15]) {
+test "the rules hold whatever the king does" (
+  seed: u32,
+  plans: [(Grains, [Whim; 4]); 15],
+  is_builder: Bool,
+) {
   var realm = Realm.new(seed)
   for (grains, whims) in plans {
     opening = copy realm.coinage.issues
     give(edit realm, :mint(grains, 0))
     for whim in whims { give(edit realm, order_for(whim, realm)) }
     give(edit realm, :mint(grains, none))
+    if is_builder { give(edit realm, :build(none)) }  // Whims alone seldom get past the choir.
     give(edit realm, :pay(none))
     end_year(edit realm, opening)
   }

@@ -86,6 +86,7 @@ pub fn pass(edit realm: Realm) -> Ending? {
   market.set_prices(edit realm)
   close_accounts(edit realm)
   realm.leaks += new_leaks(realm)
+  realm.cathedral.end_year()
   if ending(realm) is some(end) { return end }
 
   realm.year += 1

@@ -1,0 +1,40 @@
+// How far the cathedral has risen. Only this module can lay a course or let one fall.
+
+// A part is finished once this many courses stand.
+pub table Part | courses: Size {
+  choir        | 5
+  shrine       | 15
+  spire        | 30
+}
+
+pub const yearly_courses = 3
+
+// What a course costs at the coronation's prices.
+pub const carting_pence = 20
+pub const stone_pence = 40
+
+pub type Cathedral { pub readonly courses: Size, pub readonly laid_this_year: Size }
+
+pub fn Cathedral.new() -> Cathedral { Cathedral { courses: 0, laid_this_year: 0 } }
+
+pub fn Cathedral.has(self, part: Part) -> Bool { @courses >= part.courses }
+
+pub fn Cathedral.next_part(self) -> Part? { Part.all.first_where(part => not @has(part)) }
+
+// The courses that would end the work.
+pub fn Cathedral.unbuilt(self) -> Size { Part.spire.courses - @courses }
+
+// How many more courses may be laid this year.
+pub fn Cathedral.allowance(self) -> Size { min(yearly_courses - @laid_this_year, @unbuilt()) }
+
+// Returns the part that these courses finish, if they finish one.
+pub fn Cathedral.lay(edit self, courses: Size) -> Part? {
+  require courses <= @allowance()
+
+  rising = @next_part()
+  @courses += courses
+  @laid_this_year += courses
+  if rising is some(part) and @has(part) { part } else { none }
+}
+
+pub fn Cathedral.end_year(edit self) { @laid_this_year = 0 }
