@@ -30,6 +30,7 @@ pub fn situation(realm: Realm) -> Text {
     fortune.omen(realm.fortune()),
     treasury(realm),
     roof(realm),
+    building_site(realm),
     wages(realm),
     people(realm),
     "Your orders, sire? (help lists them, and next ends the year)",
@@ -47,6 +48,29 @@ table drip(leaks: Size) -> Str {
 
 fn roof(realm: Realm) -> Text {
   "Roof: {realm.leaks.with_noun("leak")}, at {money(realm.repair_cost())} each. {drip(realm.leaks)}"
+}
+
+table progress(courses: Size) -> Str {
+  0       => "The bishop has a field, some pegs and a ball of string."
+  1..=4   => "The walls would stop a sheep, if it weren't determined."
+  5..=9   => "The choir sings indoors, and the congregation listens from outside."
+  10..=14 => "The saint's bones wait under the bishop's bed."
+  15..=22 => "The saint has moved in, and the innkeepers speak well of him."
+  23..=29 => "Sailors have begun to steer by the scaffolding."
+  else    => "The weathercock can see three kingdoms."
+}
+
+fn building_site(realm: Realm) -> Text {
+  work = realm.cathedral
+  outlook = if work.next_part() is some(part) {
+    "The {part.name} is finished at {part.courses}.\n"
+      + "  A course costs {money(realm.carting_cost() + realm.stone_cost())}, "
+      + "and {work.allowance()} more may be laid this year."
+  } else {
+    "The spire is finished, and no more may be laid."
+  }
+
+  "Cathedral: {work.courses.with_noun("course")}. {outlook}\n  {progress(work.courses)}"
 }
 
 fn wages(realm: Realm) -> Text {

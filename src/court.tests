@@ -1,4 +1,5 @@
 import ./commands
+import ./helpers { realm_with_courses }
 import ./opinion
 import ./realm { Grievance }
 
@@ -63,4 +64,42 @@ test "a player who goes by the introduction or by help foresees every uprising, 
       expect ending == if foreseen >= limit { :uprising(estate) } else { none }
     }
   }
+}
+
+test "the king sees what stands, what's next, a course's cost and how many more he may lay" {
+  var realm = realm_with_courses(4)
+  realm.folk(:farmers).price = 104
+  realm.folk(:merchants).price = 151
+  _ = crown.obey(edit realm, :build(1))
+  expect situation(realm).contains("""
+    Cathedral: 5 courses. The shrine is finished at 15.
+      A course costs 80.5d, and 2 more may be laid this year.
+      The choir sings indoors, and the congregation listens from outside.
+    """)
+}
+
+test "the king is offered no course beyond the spire" {
+  expect situation(realm_with_courses(29)).contains("""
+    Cathedral: 29 courses. The spire is finished at 30.
+      A course costs 60d, and 1 more may be laid this year.
+    """)
+  expect situation(realm_with_courses(30))
+    .contains("Cathedral: 30 courses. The spire is finished, and no more may be laid.")
+}
+
+test "the cathedral fits in 80 columns at any height, and at the highest prices" {
+  var realm = realm_with_courses(each(0..=30))
+  for edit folk in realm.people { folk.price = 4800 }
+  expect building_site(realm).lines().all(line => line.size <= 80)
+}
+
+test "a part is announced by the order that finishes it, and changes the remark" {
+  part = each(Part.all)
+  var realm = realm_with_courses(part.courses - 2)
+  for is_finished in [false, true] {
+    deed = crown.obey(edit realm, :build(1))
+    expect confirm(deed, realm).contains("The {part.name} is finished") == is_finished
+  }
+
+  expect progress(part.courses) != progress(part.courses - 1)
 }
