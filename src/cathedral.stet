@@ -37,4 +37,13 @@ pub fn Cathedral.lay(edit self, courses: Size) -> Part? {
   if rising is some(part) and @has(part) { part } else { none }
 }
 
-pub fn Cathedral.end_year(edit self) { @laid_this_year = 0 }
+// Whether the top course belongs to a part that isn't finished.
+fn Cathedral.is_exposed(self) -> Bool {
+  @courses > 0 and not Part.all.any(part => part.courses == @courses)
+}
+
+// Rain brings down a course of work that was left all year.
+pub fn Cathedral.end_year(edit self, is_wet: Bool) {
+  if is_wet and @laid_this_year == 0 and @is_exposed() { @courses -= 1 }
+  @laid_this_year = 0
+}

@@ -73,6 +73,10 @@ fn building_site(realm: Realm) -> Text {
   "Cathedral: {work.courses.with_noun("course")}. {outlook}\n  {progress(work.courses)}"
 }
 
+pub fn fallen_course(realm: Realm) -> Text {
+  "No stone was laid all year. A course of the cathedral falls, leaving {realm.cathedral.courses}."
+}
+
 fn wages(realm: Realm) -> Text {
   arrears = realm.wages_owed - realm.wages()
   overdue = if arrears > 0 { ", including {money(arrears)} of arrears" } else { "" }

@@ -1,9 +1,9 @@
 // What each year brings. The king is told at its start, so he can plan around it.
 import random
 
-// `years` is how often it comes after the opening years. `leaks` is how many the weather opens, and
-// open ones breed only if it `is_wet`. `scrutiny` is added to everyone's shrewdness. The other
-// columns are percentages of the usual.
+// `years` is how often it comes after the opening years. `leaks` is how many the weather opens.
+// Open ones breed, and a neglected course falls, only if it `is_wet`. `scrutiny` is added to
+// everyone's shrewdness. The other columns are percentages of the usual.
 pub table Fortune | years: Size | leaks: Size | wages: Size | rent: Size | toll: Size
     | scrutiny: Size | is_wet: Bool {
   calm      | 3 | 2 | 100 | 100 | 100 | 0  | true

@@ -7,7 +7,7 @@ pub fn cathedral_of(courses: Size) -> Cathedral {
   var work = Cathedral.new()
   for _ in 0..courses {
     _ = work.lay(1)
-    work.end_year()
+    work.end_year(is_wet: true)
   }
 
   work

@@ -21,8 +21,10 @@ fn end_year(edit realm: Realm) -> Bool {
   proved require realm.accounts_add_up()
   claim realm.accounts_add_up()
 
+  courses = realm.cathedral.courses
   ending = year.pass(edit realm)
   Console.print("\n{court.annual_account(realm)}\n")
+  if realm.cathedral.courses < courses { Console.print("{court.fallen_course(realm)}\n") }
   if ending is some(end) {
     Console.print("{court.people(realm)}\n\n{epitaph.write(realm, end)}")
     return false

@@ -191,3 +191,31 @@ test "a course is refused whole if paying the farmers leaves the merchants short
   expect output.contains("(Treasury 60d, bullion 30,240 grains.)\n{refusal}")
   expect output.replace(refusal, "") == answers(orders + "look\nnext\n")
 }
+
+// Years of reign 29, which one bad issue starts off with a sound roof.
+const bad_issue = "mint 4 1200\nrepair\npay\n"
+const building_year = "melt all\nmint 20\nbuild\npay\nrepair\nnext\n"
+const idle_year = "melt all\nmint 20\npay\nrepair\nnext\n"
+
+// Builds in each of the first years of that reign, and then plays these lines.
+fn play_builder(years: Size, input: Str = "") -> Text {
+  play(bad_issue + "build\nnext\n" + building_year.repeat(years - 1) + input, seed: 29)
+}
+
+// The courses that each year began with.
+fn courses_shown(output: Str) -> List<Int> {
+  output.lines().filter_map(line => (try line.strip_prefix("Cathedral: ")).cut(' ').0.to_int())
+}
+
+test "neglected work keeps through the drought, and then falls back to the choir" with scenarios {
+  output = play_builder(3, idle_year.repeat(4))
+  expect courses_shown(output) == [0, 1, 4, 7, 7, 6, 5, 5]
+  expect output.count("A course of the cathedral falls") == 2
+  expect output.contains("falls, leaving 6.\n\n===== Year 6 ")
+  expect output.contains("falls, leaving 5.\n\n===== Year 7 ")
+}
+
+test "a course falls even in the last year" with scenarios {
+  output = play(bad_issue + "next\n" + idle_year.repeat(12) + building_year + idle_year, seed: 29)
+  expect output.contains("falls, leaving 2.") and output.contains("You die in your bed")
+}

@@ -86,7 +86,7 @@ pub fn pass(edit realm: Realm) -> Ending? {
   market.set_prices(edit realm)
   close_accounts(edit realm)
   realm.leaks += new_leaks(realm)
-  realm.cathedral.end_year()
+  realm.cathedral.end_year(realm.fortune().is_wet)
   if ending(realm) is some(end) { return end }
 
   realm.year += 1

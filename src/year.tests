@@ -1,5 +1,6 @@
 import ./crown
 import ./fortune { Fortune }
+import ./helpers { cathedral_of }
 
 fn realm_where_every_year_is(fortune: Fortune) -> Realm {
   Realm { ..Realm.new(1), fortunes: List.filled(reign_years, fortune) }
@@ -131,4 +132,28 @@ test "the masons lay three courses in every year" {
   expect pass(edit realm) is none
   expect crown.obey(edit realm, :build(4)) fails :too_many_this_year(3)
   expect crown.obey(edit realm, :build(none)) == :built(3, 360, :choir)
+}
+
+test "a neglected course falls, but not in a drought or from a finished part" {
+  (courses, fortune) = (each(0..=30), each(Fortune.all))
+  var realm = Realm { ..realm_where_every_year_is(fortune), cathedral: cathedral_of(courses) }
+  _ = pass(edit realm)
+  is_safe = fortune == :drought or courses is 0 | 5 | 15 | 30
+  expect realm.cathedral.courses == if is_safe { courses } else { courses - 1 }
+}
+
+test "one course keeps the work standing, and a refused order doesn't" {
+  (ordered, standing) = each((1, 3), (0, 1), (4, 1))
+  var realm = Realm { ..realm_where_every_year_is(:gales), cathedral: cathedral_of(2) }
+  _ = crown.obey(edit realm, :build(ordered)) catch _ { :paid(0) }
+  _ = pass(edit realm)
+  expect realm.cathedral.courses == standing
+}
+
+test "nothing is refunded for a fallen course" {
+  var bare = Realm.new(1)
+  var neglected = Realm { ..bare, cathedral: cathedral_of(1) }
+  _ = pass(edit bare)
+  _ = pass(edit neglected)
+  expect neglected == bare
 }
