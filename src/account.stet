@@ -199,6 +199,32 @@ pub fn remarks(lines: [Line]) -> Text {
   paragraph(text)
 }
 
+pub type Source = plate | pilgrims
+
+// What one offering brought in a year. `halfpence` is at that year's proclaimed values.
+pub data Offering { source: Source, halfpence: Int, coins: Int, grains: Int }
+
+// Counts the coins that have reached the treasury between two moments.
+pub fn count_offering(source: Source, before: [Issue], after: [Issue]) -> Offering {
+  Offering {
+    source,
+    halfpence: treasury_gain(before, after, issue => issue.face),
+    coins: treasury_gain(before, after, _ => 1),
+    grains: treasury_gain(before, after, issue => issue.grains),
+  }
+}
+
+fn treasury_gain(before: [Issue], after: [Issue], per_coin: fn(Issue) -> Int) -> Int {
+  after.sum(issue => issue.at(:treasury) * per_coin(issue))
+    - before.sum(issue => issue.at(:treasury) * per_coin(issue))
+}
+
+pub fn Offering.summary(self) -> Text {
+  if @coins == 0 { return "Nothing came from the {@source.name}." }
+  "The {@source.name} brought {wording.money(@halfpence)}, "
+    + "in coins averaging {tenths(10 * @grains / @coins)} grains."
+}
+
 // Where the silver lay when it was counted, in grains. `coin` is that in the coins at home.
 pub type Silver { coin: Int, bullion: Int, exports: Int }
   claim @coin + @bullion + @exports == 240_000

@@ -45,7 +45,7 @@ pub spec fn only_moved(before: [Issue], after: [Issue], from: Place, to: Place) 
   }
 }
 
-pub type Purpose = trade | saving | tax | recall
+pub type Purpose = trade | saving | tax | offering | recall
 pub type Step = struck | melted | moved(from: Place, to: Place, purpose: Purpose)
 pub data Entry { issue: Size, coins: Size, step: Step }
 

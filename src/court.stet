@@ -203,12 +203,14 @@ pub fn annual_account(realm: Realm) -> Text {
 
   last = realm.accounts.last() else return "The first account is drawn up when this year ends."
   lines = realm.accounts.filter(line => line.year == last.year)
-  [
+  report = [
     "The account for year {last.year}, in coins:",
     account.by_issue(lines),
     realm.closing_silver.summary(),
     account.remarks(lines),
-  ].join("\n")
+  ]
+
+  (report + realm.offerings.map(offering => offering.summary())).join("\n")
 }
 
 // One issue's line from every account so far.

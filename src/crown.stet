@@ -52,6 +52,7 @@ pub fn obey(edit realm: Realm, order: Order) -> Deed {
   // No order alters the accounts, or what the next one starts from.
   claim realm.accounts == (old realm).accounts
     and realm.closing_silver == (old realm).closing_silver
+    and realm.offerings == (old realm).offerings
     and realm.inherited == (old realm).inherited
     and realm.coinage.opening == (old realm).coinage.opening
 

@@ -4,6 +4,7 @@ import ./coinage { Face, Grains, Place }
 import ./crown
 import ./estates { Estate }
 import ./fortune { Fortune }
+import ./helpers { cathedral_of }
 import ./opinion { Belief }
 import ./realm { Realm }
 import ./year
@@ -36,6 +37,8 @@ data Model {
   bullion: Int,
   bars_abroad: Int,
   leaks: Int,
+  courses: Int,
+  laid_this_year: Int,
 }
 
 fn model_of(realm: Realm) -> Model {
@@ -53,6 +56,8 @@ fn model_of(realm: Realm) -> Model {
     bullion: money.bullion,
     bars_abroad: money.bars_abroad,
     leaks: realm.leaks,
+    courses: realm.cathedral.courses,
+    laid_this_year: realm.cathedral.laid_this_year,
   }
 }
 
@@ -146,6 +151,36 @@ fn Model.pay_taxes(edit self, fortune: Fortune) {
   _ = @spend(soldiers, treasury, 100)
 }
 
+fn Model.make_offerings(edit self, anger_at_next: [Int]) {
+  for estate in 0..3 {
+    if @courses < 5 or anger_at_next[estate] >= 30 { continue }
+    _ = @pay(@ranked(coin => coin.worth_to(estate)), estate, treasury, @value(estate) / 50)
+  }
+
+  if @courses >= 15 {
+    _ = @pay(@ranked(coin => 12 * coin.grains / coin.face), abroad, treasury, 200)
+  }
+}
+
+// Tries the order on a copy, and keeps that if both estates were paid in full.
+fn Model.build(edit self, courses: Int) -> Bool {
+  if courses == 0 or @laid_this_year + courses > 3 or @courses + courses > 30 { return false }
+  var built = Model {
+    ..self,
+    courses: @courses + courses,
+    laid_this_year: @laid_this_year + courses,
+  }
+
+  order = @ranked(coin => 12 * coin.grains / coin.face)
+  for (estate, pence) in [(farmers, 20), (merchants, 40)] {
+    due = courses * (2 * pence * @prices[estate] / 100)
+    if built.pay(order, treasury, estate, due) > 0 { return false }
+  }
+
+  self = built
+  true
+}
+
 fn Model.hoard_and_reprice(edit self, estate: Int) {
   value = @coins.sum(coin => coin.taken[estate] * coin.face)
   if value == 0 { return }
@@ -168,21 +203,30 @@ fn Model.hoard_and_reprice(edit self, estate: Int) {
 }
 
 fn Model.pass(edit self, fortune: Fortune, wages_owed: Int) {
+  anger_at_next = copy @anger
   for edit anger in @anger { anger = anger * 85 / 100 }
   @anger[soldiers] += 45 * wages_owed / (18 * fortune.wages * @prices[soldiers] / 100)
   @trade()
   @trade_abroad(fortune)
   @learn(fortune)
   @pay_taxes(fortune)
+  @make_offerings(anger_at_next)
   for estate in 0..3 { @hoard_and_reprice(estate) }
   for edit coin in @coins { coin.taken = [0, 0, 0] }
   if fortune != :drought { @leaks += fortune.leaks + @leaks / 4 }
+  if fortune != :drought and @laid_this_year == 0 and not [0, 5, 15, 30].has(@courses) {
+    @courses -= 1
+  }
+
+  @laid_this_year = 0
 }
 
 // An issue that has any value, lies anywhere, and is believed to hold anything.
 data Scattered { grains: Grains, face: Face, held: [u8; 8], beliefs: [Belief; 3] }
 
 type Markup = Int where 0 <= it <= 300
+type Courses = Int where 0 <= it <= 30
+type CoursesOrdered = Int where 0 <= it <= 4
 
 fn scatter(edit realm: Realm, scattered: Scattered) {
   id = realm.open_issue(scattered.grains)
@@ -204,19 +248,25 @@ test "years pass as they do in the model" (
   issues: [Scattered; 3],
   old_face: Face,
   markups: [Markup; 3],
-  wages_paid: [u16; 4],
+  courses: Courses,
+  years: [(u16, CoursesOrdered?); 4],  // The wages that are offered, and an order to build.
 ) {
-  var realm = Realm.new(seed)
+  var realm = Realm { ..Realm.new(seed), cathedral: cathedral_of(courses) }
   realm.coinage.import_bars(60_000)
   realm.coinage.proclaim(0, old_face)
   for scattered in issues { scatter(edit realm, scattered) }
   for estate in Estate.all { realm.folk(estate).price += markups[Int(estate)] }
 
-  for offered in wages_paid {
+  for (offered, wanted) in years {
     var model = model_of(realm)
     due = min(Int(offered), min(realm.wages_owed, model.value(treasury)))
     _ = crown.obey(edit realm, :pay(due)) catch _ { :paid(0) }
     _ = model.pay(model.ranked(coin => 12 * coin.grains / coin.face), treasury, soldiers, due)
+
+    _ = crown.obey(edit realm, :build(wanted.map(count => count))) catch _ { :paid(0) }
+    for count in reverse 0..=4 {
+      if (wanted else count) == count and model.build(count) { break }
+    }
 
     model.pass(realm.fortune(), realm.wages_owed)
     _ = year.pass(edit realm)

@@ -37,10 +37,11 @@ pub data Realm {
   people: [Folk; 3],
   leaks: Size = 11,
   cathedral: Cathedral = Cathedral.new(),
-  wages_owed: Size = 0,               // In halfpence, with any arrears.
-  has_proclaimed: Bool = false,       // The heralds ride out only once a year.
-  accounts: List<account.Line> = [],  // The lines of every year that has ended.
-  closing_silver: account.Silver,     // As the last year ended, or else at the coronation.
+  wages_owed: Size = 0,                    // In halfpence, with any arrears.
+  has_proclaimed: Bool = false,            // The heralds ride out only once a year.
+  accounts: List<account.Line> = [],       // The lines of every year that has ended.
+  closing_silver: account.Silver,          // As the last year ended, or else at the coronation.
+  offerings: List<account.Offering> = [],  // Those of the year that ended last.
 }
 
 // The coins on the day of the coronation, when every penny is honest.

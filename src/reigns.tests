@@ -1,5 +1,6 @@
 // Plays whole reigns of arbitrary orders, and checks the rules of NOTES.md after every step.
 import ./account { Line }
+import ./cathedral { Cathedral }
 import ./coinage { Face, Grains, Issue, Place }
 import ./court
 import ./crown { Order }
@@ -110,6 +111,7 @@ fn lying(issue: Issue) -> List<Int> {
 // began, when the king had given his orders, and now.
 fn check_printed_account(opening: [Issue], ordered: [Issue], realm: Realm) {
   rows = court.annual_account(realm).lines()
+  var offered = [0, 0, 0]  // The coins, halfpence and grains that came in besides the taxes.
   for id, issue in realm.coinage.issues {
     was = opening.get(id).map(earlier => lying(earlier)) else [0, 0, 0, 0]
     found = rows.filter(row => row.starts_with("{issue_name(issue.year)} "))
@@ -123,11 +125,22 @@ fn check_printed_account(opening: [Issue], ordered: [Issue], realm: Realm) {
     expect found.size == 1 and row[6..] == lying(issue)
     expect lying(issue).sum() == was.sum() + struck
     expect lying(issue)[2..] == [was[2] + buried - dug_up, was[3] + sailed - came_home]
-    expect taxes == issue.at(:treasury) - ordered[id].at(:treasury)
+    untaxed = issue.at(:treasury) - ordered[id].at(:treasury) - taxes
+    expect untaxed >= 0
+    for at, per_coin in [1, Int(issue.face), Int(issue.grains)] {
+      offered[at] += untaxed * per_coin
+    }
 
     travels = court.history(realm, issue.year).lines()
     expect cells(travels[travels.size - 1]) == row
   }
+
+  // The treasury gained just the taxes and the offerings, each of which has its sentence.
+  expect offered[0] == realm.offerings.sum(offering => offering.coins)
+  expect offered[1] == realm.offerings.sum(offering => offering.halfpence)
+  expect offered[2] == realm.offerings.sum(offering => offering.grains)
+  expect realm.offerings.size == [5, 15].count(courses => realm.cathedral.courses >= courses)
+  expect realm.offerings.all(offering => rows.has(offering.summary()))
 
   // The count below the table is of those same coins.
   at_home = realm.coinage.issues.sum(issue => lying(issue)[..3].sum() * issue.grains)
@@ -147,6 +160,20 @@ fn deception(realm: Realm) -> Int {
   total
 }
 
+// The treasury as it stood after the last year's taxes.
+fn after_taxes(realm: Realm) -> Int {
+  realm.coinage.value_at(:treasury) - realm.offerings.sum(offering => offering.halfpence)
+}
+
+// Offerings aren't taxes or takings, and anger nobody. So the year would have brought the same
+// taxes, prices and anger with no cathedral.
+fn check_offerings(before: Realm, after: Realm) {
+  var bare = Realm { ..before, cathedral: Cathedral.new() }
+  _ = year.pass(edit bare)
+  expect after.people == bare.people and after_taxes(after) == bare.coinage.value_at(:treasury)
+  expect after.accounts.map(line => line.taxes) == bare.accounts.map(line => line.taxes)
+}
+
 // Checks what the omen promised, by comparing the year with how it would have gone if it were calm.
 fn check_omen(before: Realm, after: Realm) {
   expect court.situation(before).contains(fortune.omen(before.fortune()))
@@ -157,7 +184,7 @@ fn check_omen(before: Realm, after: Realm) {
   _ = year.pass(edit calm)
   calm_toll = calm.coinage.bullion - before.coinage.bullion
   toll = after.coinage.bullion - before.coinage.bullion
-  extra_tax = after.coinage.value_at(:treasury) - calm.coinage.value_at(:treasury)
+  extra_tax = after_taxes(after) - after_taxes(calm)
 
   // Farmers whose last coin goes on the lower of two rents pay the same under either.
   match before.fortune() {
@@ -181,6 +208,7 @@ fn end_year(edit realm: Realm, opening: [Issue]) {
   ending = year.pass(edit realm)
   check_step(before, realm)
   check_omen(before, realm)
+  check_offerings(before, realm)
   check_printed_account(opening, before.coinage.issues, realm)
   expect is_readable(court.annual_account(realm)) and is_readable(court.assay(realm))
   if ending is some(end) {

@@ -3,6 +3,7 @@ import ./account
 import ./coinage
 import ./estates { Estate }
 import ./market
+import ./offerings
 import ./realm { Realm, anger_fade_percent }
 
 pub const reign_years = 15
@@ -30,18 +31,20 @@ pub fn pass(edit realm: Realm) -> Ending? {
   claim (old realm).accounts.is_prefix_of(realm.accounts)
   claim realm.closing_silver.is_count_of(realm.coinage)
 
-  // People trade at home, trade abroad, learn, pay taxes, hoard and set prices, once each and in
-  // that order.
+  // People trade at home, trade abroad, learn, pay taxes, make offerings, hoard and set prices,
+  // once each and in that order.
   claim market.trade.calls.size == 1
     and market.trade_abroad.calls.size == 1
     and market.discover.calls.size == 1
     and market.collect_taxes.calls.size == 1
+    and offerings.collect.calls.size == 1
     and market.hoard.calls.size == 1
     and market.set_prices.calls.size == 1
   claim before market.trade_abroad(_) { market.trade returned _ }
   claim before market.discover(_) { market.trade_abroad returned _ }
   claim before market.collect_taxes(_) { market.discover returned _ }
-  claim before market.hoard(_) { market.collect_taxes returned _ }
+  claim before offerings.collect(_, _) { market.collect_taxes returned _ }
+  claim before market.hoard(_) { offerings.collect returned _ }
   claim before market.set_prices(_) { market.hoard returned _ }
 
   // Coins move only in the steps whose own claims hold people to their beliefs.
@@ -49,6 +52,7 @@ pub fn pass(edit realm: Realm) -> Ending? {
     market.trade,
     market.trade_abroad,
     market.collect_taxes,
+    offerings.collect,
     market.hoard,
   ]
 
@@ -75,6 +79,7 @@ pub fn pass(edit realm: Realm) -> Ending? {
   claim (result is none) == (is_standing(realm) and (old realm).year < 15)
   claim (result == :old_age) == (is_standing(realm) and (old realm).year >= 15)
 
+  givers = offerings.givers(realm)  // This has to come before anger fades.
   for edit folk in realm.people { folk.cool_down() }
   realm.provoke(:soldiers, :unpaid, 45 * realm.wages_owed / realm.wages())
 
@@ -82,6 +87,7 @@ pub fn pass(edit realm: Realm) -> Ending? {
   market.trade_abroad(edit realm)
   market.discover(edit realm)
   market.collect_taxes(edit realm)
+  offerings.collect(edit realm, givers)
   market.hoard(edit realm)
   market.set_prices(edit realm)
   close_accounts(edit realm)
