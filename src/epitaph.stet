@@ -1,9 +1,19 @@
 // How history remembers the king.
+import ./cathedral { Part }
 import ./coinage { Issue, full_weight, penny }
 import ./estates { Estate }
 import ./realm { Realm }
 import ./wording { paragraph, tenths }
 import ./year { Ending, fatal_anger, fatal_leaks }
+
+const coin_points = 40
+const roof_points = 15
+const peace_points = 15
+const full_score = coin_points + roof_points + peace_points + Part.spire.courses
+
+pub const score_rule = "If you survive, history scores you out of {full_score}: {coin_points} for "
+  + "the coin, {roof_points} for the roof, {peace_points} for the peace and {Part.spire.courses} "
+  + "for the cathedral, at one for each standing course."
 
 // Coins that are buried or abroad aren't in use.
 spec fn in_use(issue: Issue) -> Int {
@@ -55,13 +65,20 @@ table epithet(is_sound: Bool, is_dry: Bool, is_loved: Bool) -> Str {
 // Crying the coin down can put more than 24 grains in 1d, which earns nothing extra.
 fn judgment(realm: Realm) -> Text {
   anger = realm.people.sum(folk => folk.anger) / realm.people.size
-  coin = 50 * min(standard(realm), 10 * full_weight) / (10 * full_weight)
-  roof = 25 * (fatal_leaks - realm.leaks) / fatal_leaks
-  peace = 25 * (fatal_anger - anger) / fatal_anger
-  name = epithet(standard(realm) >= 210, realm.leaks < 10, anger < 30)
-  "You die in your bed, and the chroniclers call you Osric {name}. They give you {coin} of 50 for "
-    + "the coin, {roof} of 25 for the roof and {peace} of 25 for the peace: "
-    + "{coin + roof + peace} in all."
+  coin = coin_points * min(standard(realm), 10 * full_weight) / (10 * full_weight)
+  roof = roof_points * (fatal_leaks - realm.leaks) / fatal_leaks
+  peace = peace_points * (fatal_anger - anger) / fatal_anger
+  courses = realm.cathedral.courses
+  name = if realm.cathedral.has(:spire) {
+    "the Builder"
+  } else {
+    epithet(standard(realm) >= 210, realm.leaks < 10, anger < 30)
+  }
+
+  "You die in your bed, and the chroniclers call you Osric {name}. They give you "
+    + "{coin} of {coin_points} for the coin, {roof} of {roof_points} for the roof, "
+    + "{peace} of {peace_points} for the peace and {courses} of {Part.spire.courses} for the "
+    + "cathedral: {coin + roof + peace + courses} in all."
 }
 
 pub fn write(realm: Realm, ending: Ending) -> Text {

@@ -1,6 +1,19 @@
-test "a perfect reign scores 100" {
-  text = write(Realm { ..Realm.new(1), leaks: 0 }, :old_age)
-  expect text.contains("Sterling") and text.contains("100 in all") and text.contains("leave 24.0.")
+import ./helpers { realm_with_courses }
+
+test "a perfect reign scores 70 and one for each course, and only the spire makes a Builder" {
+  courses = each(0..=30)
+  text = write(Realm { ..realm_with_courses(courses), leaks: 0 }, :old_age).replace("\n", " ")
+  expect text.contains(if courses == 30 { "Osric the Builder." } else { "Osric the Sterling." })
+  expect text.contains("and {courses} of 30 for the cathedral: {70 + courses} in all.")
+  expect text.contains("leave 24.0.")
+}
+
+test "the spire makes a Builder of any king who survives, and of none who falls" {
+  var realm = Realm { ..realm_with_courses(30), leaks: 20 }
+  realm.coinage.proclaim(0, 4)
+  for estate in Estate.all { realm.provoke(estate, :dear_prices, 60) }
+  ending = each(Ending.old_age, Ending.roof_fell, Ending.uprising(:farmers))
+  expect write(realm, ending).contains("Builder") == (ending == :old_age)
 }
 
 test "crying up the coin is judged as debasing it" {
@@ -8,7 +21,7 @@ test "crying up the coin is judged as debasing it" {
   realm.coinage.proclaim(0, 4)
   for estate in Estate.all { realm.provoke(estate, :dear_prices, 60) }
   text = write(realm, :old_age)
-  expect text.contains("the Bad Penny") and text.contains("40 in all")
+  expect text.contains("the Bad Penny") and text.contains("29 in all")
   expect text.contains("leave 12.0.")
 }
 
@@ -18,12 +31,12 @@ test "only the treasury and the purses count as money in use" {
   realm.coinage.strike(id, 5800)  // As many as there are old pennies at home.
   estate = each(Estate.all)
   (place, score) = each(
-    (coinage.Place.purse(estate), "26 of 50"),
-    (coinage.Place.hoard(estate), "50 of 50"),
-    (coinage.Place.abroad, "50 of 50"),
+    (coinage.Place.purse(estate), "20 of 40"),
+    (coinage.Place.hoard(estate), "40 of 40"),
+    (coinage.Place.abroad, "40 of 40"),
   )
 
-  expect write(realm, :old_age).replace("\n", " ").contains("26 of 50")
+  expect write(realm, :old_age).replace("\n", " ").contains("20 of 40")
   realm.coinage.move(id, 5800, :treasury, place, :trade)
   expect write(realm, :old_age).replace("\n", " ").contains(score)
 }
@@ -32,7 +45,7 @@ test "crying the coin down earns no more than an honest penny does" {
   var realm = Realm { ..Realm.new(1), leaks: 0 }
   realm.coinage.proclaim(0, 1)
   text = write(realm, :old_age)
-  expect text.contains("100 in all") and text.contains("leave 48.0.")
+  expect text.contains("70 in all") and text.contains("leave 48.0.")
 }
 
 test "a realm with no money in use scores nothing for its coin" {
@@ -44,7 +57,7 @@ test "a realm with no money in use scores nothing for its coin" {
   }
 
   text = write(realm, :old_age).replace("\n", " ")
-  expect text.contains("50 in all") and text.contains("leave 0.0.")
+  expect text.contains("30 in all") and text.contains("leave 0.0.")
 }
 
 test "the Sterling needs 21 grains, under 10 leaks and under 30 anger" {

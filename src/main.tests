@@ -218,6 +218,7 @@ test "neglected work keeps through the drought, and then falls back to the choir
 test "a course falls even in the last year" with scenarios {
   output = play(bad_issue + "next\n" + idle_year.repeat(12) + building_year + idle_year, seed: 29)
   expect output.contains("falls, leaving 2.") and output.contains("You die in your bed")
+  expect output.replace("\n", " ").contains("and 2 of 30 for the cathedral")
 }
 
 // A year's account, each time that it was printed.
@@ -253,4 +254,27 @@ test "the shrine brings pilgrims that year, with the king's worst pennies" with 
   cells = row.words().list()
   expect [2, 6, 7, 10].map(column => cells[column]) == ["13", "267", "113", "54"]
   expect output.cut_text("Year 7 of 15").1?.contains("Treasury: 1,450d") == true
+}
+
+test "fourteen honest years with no cathedral score 67" with scenarios {
+  years = "melt all\nmint 24\npay\nrepair\nnext\n".repeat(14)
+  expect play(bad_issue + "next\n" + years, seed: 29)
+    .replace("\n", " ")
+    .contains(
+      "Osric the Sterling. They give you 40 of 40 for the coin, 13 of 15 for the roof, "
+        + "14 of 15 for the peace and 0 of 30 for the cathedral: 67 in all."
+    )
+}
+
+test "a thinner penny finishes the spire, and scores 86" with scenarios {
+  years = "melt all\nmint 18\npay\nrepair\nbuild\nnext\n".repeat(14)
+  output = play(bad_issue + "next\n" + years, seed: 29)
+  last_year = output.cut_text("Year 15 of 15").1 else panic("the king fell")
+  expect courses_shown(last_year) == [28] and last_year.contains("The masons lay 2 courses")
+  expect last_year.contains("making 30. The spire is finished")
+  expect last_year.replace("\n", " ").contains(
+    "Osric the Builder. They give you 30 of 40 for the coin, 13 of 15 for the roof, "
+      + "13 of 15 for the peace and 30 of 30 for the cathedral: 86 in all."
+  )
+  expect output.lines().filter(line => line.size > 80) == []
 }
