@@ -18,6 +18,8 @@ pub fn introduction(seed: u32) -> Text {
       + "you own the mint, and who would miss a few grains?",
     "Survive {reign_years} years. Leaks breed leaks, and the roof falls in at {fatal_leaks}. "
       + "{anger_rule} History will judge the coin that you leave.",
+    "The bishop would also like a cathedral, and history will count every course of stone that "
+      + "you leave standing. He doesn't ask where the money is to come from.",
     "You might begin with these, one to a line: melt all, mint 18, pay, repair, next.",
   ]
 

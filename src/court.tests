@@ -103,3 +103,22 @@ test "a part is announced by the order that finishes it, and changes the remark"
 
   expect progress(part.courses) != progress(part.courses - 1)
 }
+
+test "the introduction mentions the cathedral, and help gives its rules and the score's parts" {
+  expect introduction(1).contains("cathedral")
+  expect commands.help_text.words()
+    .list()
+    .join(" ")
+    .contains(
+      each(
+        "build [COURSES]",
+        "You may lay 3 courses a year.",
+        "20d to the farmers for carting and 40d to the merchants for stone",
+        "The choir is finished at 5 courses, the shrine at 15 and the spire at 30",
+        "If you lay none all year, one falls, but not in a drought or from a finished part.",
+        "2% of the purse of each estate whose anger is under 30 when you type next",
+        "pilgrims, with 100d",
+        "out of 100: 40 for the coin, 15 for the roof, 15 for the peace and 30 for the cathedral",
+      )
+    )
+}
