@@ -43,6 +43,15 @@ melt all' | head -n 20000
 [ "$(grep -c "The clerk doesn't know that order" out)" = 2 ]
 expect_text '= 240,000.'
 
+# An order to build is weighed just as quickly at the end of a very long year.
+{
+  yes 'mint 24
+melt y1' | head -n 100000
+  printf 'proclaim old 1.5\nmelt old 860\n'
+  yes build | head -n 50000
+} | timeout 60 "$PROGRAM" > out
+[ "$(grep -c 'the merchants would get only 39d' out)" = 50000 ]
+
 code=0
 "$PROGRAM" --seed soon > out 2>&1 || code=$?
 [ "$code" = 2 ]
