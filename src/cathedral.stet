@@ -14,6 +14,14 @@ pub const carting_pence = 20
 pub const stone_pence = 40
 
 pub type Cathedral { pub readonly courses: Size, pub readonly laid_this_year: Size }
+  claim @courses <= 30 and @laid_this_year <= 3
+
+  // A finished part never falls.
+  claim every method {
+    every finished in [5, 15, 30] {
+      if old @courses >= finished { @courses >= finished }
+    }
+  }
 
 pub fn Cathedral.new() -> Cathedral { Cathedral { courses: 0, laid_this_year: 0 } }
 

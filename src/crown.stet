@@ -83,6 +83,10 @@ pub fn obey(edit realm: Realm, order: Order) -> Deed {
   claim order is :pay(_) or realm.wages_owed == (old realm).wages_owed
   claim order is :repair(_) or realm.leaks == (old realm).leaks
 
+  // Only an order to build touches the cathedral, and what it lays is paid for.
+  claim order is :build(_) or realm.cathedral == (old realm).cathedral
+  claim if order is :build(_) { has_paid_for_courses(old realm, realm) }
+
   // The king pays by the truth, and only a recall moves coins in any other way.
   claim never uses coinage.Coinage.move except [payments.pay, recall.Plan.carry_out]
   claim before payments.pay(_, beliefs, from, _, _, _) { (old realm).is_believed_at(from, beliefs) }
@@ -177,11 +181,19 @@ fn spend(edit realm: Realm, to: Estate, due: Size) -> Size {
   claim result
     == payments.value_gained((old realm).coinage.issues, realm.coinage.issues, :purse(to))
   claim min(due, (old realm).coinage.value_at(:treasury)) <= result < due + 4
+  claim if kings_outlay(old realm, due) returns foretold { result == foretold }
+  claim realm.coinage.value_at(:treasury) == (old realm).coinage.value_at(:treasury) - result
+  claim coinage.only_moved((old realm).coinage.issues, realm.coinage.issues, :treasury, :purse(to))
 
   before = realm.coinage.value_at(:purse(to))
   known = payments.true_beliefs(realm.coinage)
   _ = payments.pay(edit realm.coinage, known, :treasury, :purse(to), due, :trade)
   realm.coinage.value_at(:purse(to)) - before
+}
+
+// What `spend` would pay for this debt.
+fn kings_outlay(realm: Realm, due: Size) -> Size {
+  payments.outlay(realm.coinage.issues, payments.true_beliefs(realm.coinage), :treasury, due)
 }
 
 fn pay_wages(edit realm: Realm, wanted: Size?) -> Deed {
@@ -232,8 +244,33 @@ fn repair(edit realm: Realm, wanted: Size?) -> Deed {
   :repaired(leaks, spend(edit realm, :merchants, leaks * each_leak))
 }
 
+// What an estate is due for some courses, in halfpence, if one cost `pence` at the coronation.
+spec fn due_for(realm: Realm, estate: Estate, pence: Int, courses: Int) -> Int {
+  courses * (2 * pence * realm.people[Int(estate)].price / 100)
+}
+
+// Whether an estate's purse has gained what it was due, to within a coin.
+spec fn has_paid(before: Realm, after: Realm, estate: Estate, due: Int) -> Bool {
+  due
+    <= payments.value_gained(before.coinage.issues, after.coinage.issues, :purse(estate))
+    < due + 4
+}
+
+spec fn has_paid_for_courses(before: Realm, after: Realm) -> Bool {
+  laid = after.cathedral.courses - before.cathedral.courses
+  has_paid(before, after, :farmers, due_for(before, :farmers, 20, laid))
+    and has_paid(before, after, :merchants, due_for(before, :merchants, 40, laid))
+}
+
 // Why this many courses can't be laid now, or none if they can.
 fn obstacle(realm: Realm, courses: Size) -> Refusal? {
+  spec work = realm.cathedral
+  claim (result is none)
+    == (1 <= courses <= min(3 - work.laid_this_year, 30 - work.courses)
+      and kings_outlay(realm, due_for(realm, :farmers, 20, courses))
+          + due_for(realm, :merchants, 40, courses)
+        <= realm.coinage.value_at(:treasury))
+
   if courses == 0 { return :no_courses }
   allowance = realm.cathedral.allowance()
   if courses > allowance {
@@ -244,16 +281,24 @@ fn obstacle(realm: Realm, courses: Size) -> Refusal? {
   carting = courses * realm.carting_cost()
   stone = courses * realm.stone_cost()
   funds = realm.coinage.value_at(:treasury)
-  if carting + stone > funds { return :cannot_afford(carting + stone) }
 
   // The farmers are paid first and give no change, which can leave too little for the merchants.
-  known = payments.true_beliefs(realm.coinage)
-  left = funds - payments.outlay(realm.coinage.issues, known, :treasury, carting)
-  if left < stone { :merchants_short(left, stone) } else { none }
+  left = funds - kings_outlay(realm, carting)
+  if left >= stone { return none }
+  if carting + stone > funds {
+    :cannot_afford(carting + stone)
+  } else {
+    :merchants_short(left, stone)
+  }
 }
 
 // The most courses that can be laid now, or none if not even one can.
 fn most_courses(realm: Realm) -> Size? {
+  claim if result is some(most) { obstacle(realm, most) is none }
+  claim every more in 1..=3 {
+    if more > (result else 0) { obstacle(realm, more) is not none }
+  }
+
   for courses in reverse 1..=realm.cathedral.allowance() {
     if obstacle(realm, courses) is none { return courses }
   }
@@ -261,15 +306,61 @@ fn most_courses(realm: Realm) -> Size? {
   none
 }
 
+// Pays the farmers and then the merchants, and returns what they got together.
+fn pay_builders(edit realm: Realm, carting: Size, stone: Size) -> Size {
+  claim identical(realm, Realm { ..old realm, coinage: realm.coinage })
+
+  // Both are paid in full, so long as the farmers leave enough for the stone.
+  spec was = (old realm).coinage
+  claim if kings_outlay(old realm, carting) returns first {
+    if 0 < stone <= was.value_at(:treasury) - first {
+      has_paid(old realm, realm, :farmers, carting)
+        and has_paid(old realm, realm, :merchants, stone)
+    }
+  }
+
+  to_farmers = spend(edit realm, :farmers, carting)
+  spec carted = realm.coinage.issues
+  to_merchants = spend(edit realm, :merchants, stone)
+  proof payments.others_gain_nothing(
+    was.issues,
+    carted,
+    :treasury,
+    :purse(:farmers),
+    :purse(:merchants),
+  )
+  proof payments.others_gain_nothing(
+    carted,
+    realm.coinage.issues,
+    :treasury,
+    :purse(:merchants),
+    :purse(:farmers),
+  )
+  to_farmers + to_merchants
+}
+
 // A king who can lay nothing is told what stands in the way of one course.
 fn build(edit realm: Realm, wanted: Size?) -> Deed {
+  claim has_paid_for_courses(old realm, realm)
+
+  // The masons lay what was ordered, or else the most that nothing stands in the way of.
+  spec work = (old realm).cathedral
+  spec ordered = wanted else most_courses(old realm) else 0
+  claim succeeds == (obstacle(old realm, ordered) is none)
+  claim if succeeds {
+    realm.cathedral.courses == work.courses + ordered
+      and realm.cathedral.laid_this_year == work.laid_this_year + ordered
+  }
+
   courses = wanted else most_courses(realm) else 1
   if obstacle(realm, courses) is some(refusal) { fail refusal }
 
-  carting = spend(edit realm, :farmers, courses * realm.carting_cost())
-  stone = spend(edit realm, :merchants, courses * realm.stone_cost())
+  prove courses == ordered
+  prove courses * realm.carting_cost() == due_for(realm, :farmers, 20, courses)
+  prove courses * realm.stone_cost() == due_for(realm, :merchants, 40, courses)
+  paid = pay_builders(edit realm, courses * realm.carting_cost(), courses * realm.stone_cost())
   finished = realm.cathedral.lay(courses)
-  :built(courses, carting + stone, finished)
+  :built(courses, paid, finished)
 }
 
 // Crying a coin down robs its holders at once. Crying it up is paid for later, in prices.

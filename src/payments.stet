@@ -91,13 +91,16 @@ fn stacks_at(issues: [Issue], beliefs: [Belief], place: Place) -> List<Stack> {
   })
 }
 
+// How many coins of each issue go to settle a debt in halfpence.
+fn coins_for(issues: [Issue], beliefs: [Belief], from: Place, due: Size) -> List<Size> {
+  spending.choose(stacks_at(issues, beliefs, from), due)
+}
+
 // The halfpence that `pay` would hand over, which can be more than is due, as nobody gives change.
 pub fn outlay(issues: [Issue], beliefs: [Belief], from: Place, due: Size) -> Size {
   require beliefs.size == issues.size
 
-  stacks = stacks_at(issues, beliefs, from)
-  coins = spending.choose(stacks, due)
-  List.filled_by(coins.size, id => coins[id] * stacks[id].value).sum()
+  spending.total(stacks_at(issues, beliefs, from), coins_for(issues, beliefs, from, due))
 }
 
 // Pays a debt in halfpence at the proclaimed values, and returns what's left unpaid.
@@ -125,22 +128,34 @@ pub fn pay(
   claim result == max(due - value_gained((old coinage).issues, coinage.issues, to), 0)
   claim if due == 0 { coinage.issues == (old coinage).issues }
 
+  // `outlay` foretells what the payee gains, and the payer loses just that.
+  spec was = (old coinage).issues
+  claim if outlay(was, beliefs, from, due) returns paid {
+    value_gained(was, coinage.issues, to) == paid
+  }
+
+  claim value_gained(was, coinage.issues, from) == -value_gained(was, coinage.issues, to)
+
   // They get too much only by less than one of the coins that they were handed.
   claim value_gained((old coinage).issues, coinage.issues, to) <= due or any id in 0..beliefs.size {
     coinage.issues[id].at(to) > (old coinage).issues[id].at(to)
       and value_gained((old coinage).issues, coinage.issues, to) < due + coinage.issues[id].face
   }
 
-  stacks = stacks_at(coinage.issues, beliefs, from)
+  spec stacks = stacks_at(coinage.issues, beliefs, from)
   unpaid = max(due - coinage.value_at(from), 0)
-  coins = spending.choose(stacks, due)
+  coins = coins_for(coinage.issues, beliefs, from, due)
+  prove stacks == stacks_at(was, beliefs, from)
+  prove coins == coins_for(was, beliefs, from, due)
+  prove if outlay(was, beliefs, from, due) returns paid { paid == spending.value_of(stacks, coins) }
   hand_over(edit coinage, coins, from, to, purpose)
   proof adds_up((old coinage).issues, coinage.issues, stacks, coins, from, to, issue => issue.face)
+  prove value_gained(was, coinage.issues, to) == spending.value_of(stacks, coins)
   unpaid
 }
 
-// The payee gains the value of the coins that were chosen. That's never more than the payer had,
-// and it's all of that if every coin was chosen.
+// The payee gains the value of the coins that were chosen, and the payer loses it. That's never
+// more than the payer had, and it's all of that if every coin was chosen.
 proof fn adds_up(
   before: [Issue],
   after: [Issue],
@@ -156,12 +171,14 @@ proof fn adds_up(
       and value(after[id]) == stacks[id].value
       and coins[id] <= before[id].at(from)
       and after[id].at(to) == before[id].at(to) + coins[id]
+      and after[id].at(from) == before[id].at(from) - coins[id]
   }
 
   spec had = before.sum(issue => issue.at(from) * value(issue))
   spec paid = spending.value_of(stacks, coins)
   claim after.sum(issue => issue.at(to) * value(issue))
     == before.sum(issue => issue.at(to) * value(issue)) + paid
+  claim after.sum(issue => issue.at(from) * value(issue)) == had - paid
   claim paid <= had
   claim if every id in 0..before.size { coins[id] == before[id].at(from) } { paid == had }
 
@@ -170,9 +187,26 @@ proof fn adds_up(
       == before[id].at(to) * value(before[id]) + coins[id] * stacks[id].value
   }
 
+  prove every id in 0..before.size {
+    after[id].at(from) * value(after[id])
+      == before[id].at(from) * value(before[id]) - coins[id] * stacks[id].value
+  }
+
   sum_le(
     range_list(0, before.size),
     id => coins[id] * stacks[id].value,
     id => before[id].at(from) * value(before[id]),
   )
+}
+
+// A payment leaves the value in every other place as it was.
+pub proof fn others_gain_nothing(
+  before: [Issue],
+  after: [Issue],
+  from: Place,
+  to: Place,
+  other: Place,
+) {
+  require only_moved(before, after, from, to) and other != from and other != to
+  claim value_gained(before, after, other) == 0
 }

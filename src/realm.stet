@@ -67,6 +67,7 @@ pub spec fn Realm.accounts_add_up(self) -> Bool {
 
 pub fn Realm.new(seed: u32) -> Realm {
   claim result.accounts_add_up() and result.inherited == result.coinage.issues
+  claim result.cathedral.courses == 0 and result.cathedral.laid_this_year == 0
 
   money = inheritance()
   trusting = Folk { beliefs: [opinion.truth(full_weight)] }

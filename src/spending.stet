@@ -41,6 +41,14 @@ pub spec fn value_of(stacks: [Stack], spent: [Size]) -> Int {
   range_list(0, min(stacks.size, spent.size)).sum(id => spent[id] * stacks[id].value)
 }
 
+// How much of a debt these coins settle.
+pub fn total(stacks: [Stack], spent: [Size]) -> Size {
+  require spent.size == stacks.size
+  claim result == value_of(stacks, spent)
+
+  List.filled_by(spent.size, id => spent[id] * stacks[id].value).sum()
+}
+
 // Returns how many coins of each stack go to settle a debt. Nobody gives change.
 pub fn choose(stacks: [Stack], due: Size) -> List<Size> {
   claim result.size == stacks.size

@@ -75,6 +75,12 @@ pub fn pass(edit realm: Realm) -> Ending? {
   // A king who trusts the drought's omen never loses his roof that year.
   claim if weather == :drought and unmended < 25 { result != :roof_fell }
 
+  // A course falls just if none was laid, there's no drought and it isn't in a finished part.
+  spec work = (old realm).cathedral
+  spec is_safe = work.laid_this_year > 0 or weather == :drought or work.courses is 0 | 5 | 15 | 30
+  claim realm.cathedral.courses == work.courses - if is_safe { 0 } else { 1 }
+  claim realm.cathedral.laid_this_year == 0
+
   // The reign goes on just while the roof stands, nobody rises and the king has years left.
   claim (result is none) == (is_standing(realm) and (old realm).year < 15)
   claim (result == :old_age) == (is_standing(realm) and (old realm).year >= 15)
