@@ -47,6 +47,13 @@ pub fn pass(edit realm: Realm) -> Ending? {
   claim before market.hoard(_) { offerings.collect returned _ }
   claim before market.set_prices(_) { market.hoard returned _ }
 
+  // The plate goes by each estate's anger when the king typed next.
+  claim before offerings.collect(_, willing) {
+    every estate: Estate {
+      willing.has(estate) == ((old realm).people[Int(estate)].anger < 30)
+    }
+  }
+
   // Coins move only in the steps whose own claims hold people to their beliefs.
   claim never uses coinage.Coinage.move except [
     market.trade,
