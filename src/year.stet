@@ -105,6 +105,9 @@ pub fn pass(edit realm: Realm) -> Ending? {
   market.set_prices(edit realm)
   close_accounts(edit realm)
   realm.leaks += new_leaks(realm)
+
+  // Nothing so far has touched the cathedral or the weather.
+  prove realm.cathedral == work and realm.fortune() == weather
   realm.cathedral.end_year(realm.fortune().is_wet)
   if ending(realm) is some(end) { return end }
 
@@ -127,6 +130,7 @@ fn close_accounts(edit realm: Realm) {
   prove if realm.accounts_add_up() {
     account.adds_up(realm.accounts + lines, realm.inherited, realm.coinage.issues)
   } by {
+    // The journal's opening is where the two accounts meet.
     account.accounts_join(
       realm.accounts, lines, realm.inherited, realm.coinage.opening, realm.coinage.issues,
     )

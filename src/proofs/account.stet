@@ -31,6 +31,7 @@ proof fn stocks_of(money: Coinage, id: Int, region: Region) {
   claim stock(money.issues, year, region) == money.issues[id].within(region)
   claim stock(money.opening, year, region) == brought_forward(money.opening, id, region)
 
+  // No other issue has this year.
   stock_of_only(money.issues, id, region)
 }
 
