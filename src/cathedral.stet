@@ -54,6 +54,7 @@ fn Cathedral.is_exposed(self) -> Bool {
 pub fn Cathedral.end_year(edit self, is_wet: Bool) {
   spec is_safe = not is_wet or old @laid_this_year > 0 or old @courses is 0 | 5 | 15 | 30
   claim @courses == old @courses - if is_safe { 0 } else { 1 }
+  claim @laid_this_year == 0
 
   if is_wet and @laid_this_year == 0 and @is_exposed() { @courses -= 1 }
   @laid_this_year = 0

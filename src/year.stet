@@ -109,6 +109,7 @@ pub fn pass(edit realm: Realm) -> Ending? {
   // Nothing so far has touched the cathedral or the weather.
   prove realm.cathedral == work and realm.fortune() == weather
   realm.cathedral.end_year(realm.fortune().is_wet)
+  prove realm.cathedral.laid_this_year == 0  // The claim needs a long search without this.
   if ending(realm) is some(end) { return end }
 
   realm.year += 1
