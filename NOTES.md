@@ -1,7 +1,7 @@
 # Notes
 
 ## Open questions about the spec
-None.
+- Should a king be able to remint after he has paid out some of this year's pennies? The ticket doesn't say. But the year has one issue, so new dies would change the silver in coins that people hold, against rules 1 and 2. For now `remint` is refused once any has left the treasury, in wages, repairs, building or a recall.
 
 ## Rules that must always hold
 1. Not a grain of silver appears or vanishes. Coins, bullion and exports always add up to the same total.
@@ -13,6 +13,7 @@ None.
 7. An order that's refused or mistyped changes nothing.
 8. What an omen promises is what that year does.
 9. Every standing course of the cathedral was paid for in full, no year lays more than three, and a finished part never falls.
+10. A `mint` that's put right at once by `remint` leaves the same reign as the right `mint` alone would have.
 
 ## Other rules that a player would notice
 - A reign lasts 15 years, unless the roof falls in or the people rise first.
@@ -28,6 +29,11 @@ None.
 - The farmers' and soldiers' taxes are fixed in pence, and only the merchants' rise with prices. Tax that can't be paid is forgiven, so the omen of plenty promises only that the farmers will owe more. Unpaid wages carry over.
 - Anger comes from rising prices, going without, arrears, recalls and crying a coin down. At `next` it first fades by 15%, even what that year's orders caused, and what's left is rounded down. The year's own grievances are then added, and an estate that's then at 100 or more deposes the king. The introduction and `help` both say so.
 - In a drought no leak opens and none breeds. In any other year the weather opens some, and every four open leaks breed another. The roof falls in at 25.
+- `remint` melts the treasury's pennies of this year's issue, cuts its dies for other silver and strikes again. The issue keeps its name and proclaimed value. It's free, angers nobody and may be repeated.
+- `remint` is refused whole if no dies were cut this year, they're already cut for that silver, any of this year's pennies has left the treasury, or there's too little silver even with them melted. The first of those reasons is given.
+- A reminted penny is a new coin. People judge it by what's then in their purses, and what they thought of the melted one is forgotten.
+- The account forgets the pennies of dies that were recut. So an issue that's reminted to no coins has no line, while one that's only melted has a line of dots.
+- The refusal of a `mint` with other silver points to `remint` just when a `remint` of the same grains and amount would be obeyed.
 - A recall is a recoinage: the owners get this year's pennies at the proclaimed value, and the crown keeps or makes up the difference in silver.
 - A recall makes people look hard at the new coin. If they think it worse, they bury half of what's in their purses and keep their hoards. It's refused whole if the crown can't replace what would come in.
 - Every reign opens with a quiet year, raiders and gales. The seed only shuffles the other twelve years.
