@@ -120,10 +120,11 @@ pub type Coinage {
   // The player names an issue by its year, so no two share one.
   claim every id in 0..@issues.size, earlier in 0..id { @issues[earlier].year != @issues[id].year }
 
-  // No issue is forgotten, and none ever gains or loses silver per coin.
+  // No issue is forgotten, and none gains or loses silver per coin while any of its coins exists.
   claim every method {
-    @issues.size >= (old @issues).size
-      and every id in 0..(old @issues).size { @issues[id].grains == (old @issues)[id].grains }
+    @issues.size >= (old @issues).size and every id in 0..(old @issues).size {
+      @issues[id].grains == (old @issues)[id].grains or (old @issues)[id].within(:anywhere) == 0
+    }
   }
 
 // All the silver starts abroad, in bars.
@@ -146,6 +147,15 @@ pub fn Coinage.cut_dies(edit self, year: Size, grains: Grains) -> Size {
   @issues.size - 1
 }
 
+// Gives other silver to an issue that has no coins, and is newer than the last account. The journal
+// forgets what the old dies struck, so that the account shows no trace of them.
+pub fn Coinage.recut_dies(edit self, id: Size, grains: Grains) {
+  require @opening.size <= id < @issues.size and @issues[id].held.sum() == 0
+
+  @issues[id].grains = grains
+  @journal.retain(entry => entry.issue != id)
+}
+
 // Turns the crown's bullion into coins in the treasury.
 pub fn Coinage.strike(edit self, id: Size, coins: Size) {
   require id < @issues.size and coins * @issues[id].grains <= @bullion
@@ -163,6 +173,7 @@ pub fn Coinage.melt(edit self, id: Size, coins: Size) {
   claim @issues[id].at(:treasury) == (old @issues)[id].at(:treasury) - coins
   claim @bullion == old @bullion + coins * (old @issues)[id].grains
 
+  if coins == 0 { return }  // Empty entries could pile up without limit, and slow `recut_dies`.
   @issues[id].held[slot(:treasury)] -= coins
   @bullion += coins * @issues[id].grains
   @journal.push(Entry { issue: id, coins, step: :melted })

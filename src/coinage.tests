@@ -29,3 +29,15 @@ test "every place keeps its own coins" (from_treasury_to: Place, other: Place) {
   expected = if other == :treasury { 70 } else if other == from_treasury_to { 30 } else { 0 }
   expect coinage.issues[0].at(other) == expected
 }
+
+test "recut dies keep their issue's name and value, and the journal forgets only that issue" {
+  var coinage = small_mint()
+  id = coinage.cut_dies(2, 10)
+  coinage.strike(id, 20)
+  coinage.proclaim(id, 3)
+  coinage.melt(0, 0)
+  coinage.melt(id, 20)
+  coinage.recut_dies(id, 5)
+  expect coinage.issues[id] == Issue { year: 2, grains: 5, face: 3 }
+  expect coinage.bullion == 200 and coinage.journal == small_mint().journal
+}

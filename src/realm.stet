@@ -183,6 +183,16 @@ pub fn Realm.open_issue(edit self, grains: Grains) -> Size {
   @coinage.cut_dies(@year, grains)
 }
 
+// Starts an issue afresh once all its coins are melted. Everyone takes it for a new penny.
+pub fn Realm.reopen_issue(edit self, id: Size, grains: Grains) {
+  for estate in Estate.all {
+    impression = opinion.first_impression(estate, @usual_penny(estate), grains)
+    @folk(estate).beliefs[id] = impression
+  }
+
+  @coinage.recut_dies(id, grains)
+}
+
 // What an estate believes is in the average coin in its purse. With an empty purse, it remembers
 // the old penny.
 fn Realm.usual_penny(self, estate: Estate) -> Belief {
