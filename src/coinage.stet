@@ -30,6 +30,8 @@ pub type Issue {
 
 pub fn Issue.at(self, place: Place) -> Size { @held[slot(place)] }
 
+pub fn Issue.outside_treasury(self) -> Size { @held.sum() - @at(:treasury) }
+
 spec fn silver_in(issue: Issue) -> Int { issue.grains * issue.held.sum() }
 
 // Whether coins have only gone from one place to another, with none made, lost or changed.

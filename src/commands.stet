@@ -86,9 +86,11 @@ fn parse_issue(word: Str) -> Size {
 pub fn parse(line: Str) -> Command {
   lower = line.lower_ascii()
   match lower.words().list() {
-    ["mint"] => fail Mistake.grains
+    ["mint"] | ["remint"] => fail Mistake.grains
     ["mint", grains] | ["mint", grains, "all"] => :order(:mint(parse_grains(grains), none))
     ["mint", grains, coins] => :order(:mint(parse_grains(grains), parse_amount(coins)))
+    ["remint", grains] | ["remint", grains, "all"] => :order(:remint(parse_grains(grains), none))
+    ["remint", grains, coins] => :order(:remint(parse_grains(grains), parse_amount(coins)))
     ["melt"] | ["recall"] | ["follow"] => fail Mistake.issue
     ["melt", "all"] => :order(:melt_all)
     ["melt", issue] | ["melt", issue, "all"] => :order(:melt(parse_issue(issue), none))

@@ -93,3 +93,19 @@ test "all is a mistake wherever an amount can't be left out" {
   expect parse("proclaim old all") fails :pence
   expect parse(each("pay all all", "repair 2 all", "mint 20 5 all", "next all")) fails :unknown
 }
+
+test "remint is read as mint is, mistakes and all" (word: Text) {
+  grains = each("", "1", "24", "0", "25", "all", word[..])
+  coins = each("", "0", "all", "1,200", "12,5", "many", "1 1", word[..])
+  command = parse("mint {grains} {coins}") catch mistake {
+    _ = parse("remint {grains} {coins}") catch same {
+      expect same == mistake
+      return
+    }
+
+    panic("only mint was a mistake")
+  }
+
+  :order(:mint(silver, amount)) = command else panic("not an order to mint")
+  expect parse("remint {grains} {coins}") == :order(:remint(silver, amount))
+}

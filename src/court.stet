@@ -131,6 +131,10 @@ pub fn confirm(deed: Deed, realm: Realm) -> Text {
   done = match deed {
     :minted(0, grains) => "The dies are cut for {grains.with_noun("grain")}, but nothing is struck."
     :minted(coins, grains) => "The mint strikes {pennies(coins)} of {grains.with_noun("grain")}."
+    :reminted(melted, 0, grains) => "The mint melts {pennies(melted)}, and strikes none. "
+      + "The dies are cut for {grains.with_noun("grain")}."
+    :reminted(melted, struck, grains) => "The mint melts {pennies(melted)}, "
+      + "and strikes {pennies(struck)} of {grains.with_noun("grain")}."
     :melted(coins, grains) => "You melt {pennies(coins)} down to {grains.with_noun("grain")}."
     :paid(halfpence) =>
       "The soldiers take {money(halfpence)}, and are owed {money(realm.wages_owed)}."
@@ -172,6 +176,11 @@ pub fn refuse(refusal: Refusal) -> Text {
     :no_such_issue => "No such issue was ever struck."
     :dies_already_cut(grains) => "This year's dies are already cut for {grains.with_noun("grain")}."
     :too_little_bullion(enough_for) => "There's only bullion for {pennies(enough_for)}."
+    :no_dies_to_recut => "No dies have been cut this year, so there's nothing to remint."
+    :already_spent(coins) => "It's too late to recut the dies. You've paid out {pennies(coins)} of "
+      + "this year's issue, and a coin keeps the silver that it was struck with."
+    :too_little_silver(enough_for) =>
+      "Even with this year's issue melted, there's silver for only {pennies(enough_for)}."
     :too_few_coins(0) => "The treasury has no such coins to melt."
     :too_few_coins(held) => "The treasury has only {pennies(held)} of that issue."
     :cannot_afford(halfpence) =>

@@ -9,6 +9,7 @@ import ./recall
 // An order names an issue by its year. An amount that's left out means as much as possible.
 pub type Order =
   | mint(grains: Grains, coins: Size?)
+  | remint(grains: Grains, coins: Size?)
   | melt(year: Size, coins: Size?)
   | melt_all
   | pay(halfpence: Size?)
@@ -19,6 +20,7 @@ pub type Order =
 
 pub type Deed =
   | minted(coins: Size, grains: Grains)
+  | reminted(melted: Size, struck: Size, grains: Grains)
   | melted(coins: Size, grains: Size)
   | paid(halfpence: Size)
   | repaired(leaks: Size, halfpence: Size)
@@ -30,6 +32,9 @@ pub type Refusal =
   | no_such_issue
   | dies_already_cut(grains: Grains)
   | too_little_bullion(enough_for: Size)
+  | no_dies_to_recut
+  | already_spent(coins: Size)
+  | too_little_silver(enough_for: Size)
   | too_few_coins(held: Size)
   | cannot_afford(halfpence: Size)
   | more_than_owed(halfpence: Size)
@@ -93,6 +98,7 @@ pub fn obey(edit realm: Realm, order: Order) -> Deed {
 
   match order {
     :mint(grains, coins) => mint(edit realm, grains, coins)
+    :remint(grains, coins) => remint(edit realm, grains, coins)
     :melt(year, coins) => melt(edit realm, year, coins)
     :melt_all => melt_all(edit realm)
     :pay(halfpence) => pay_wages(edit realm, halfpence)
@@ -129,6 +135,38 @@ fn mint(edit realm: Realm, grains: Grains, wanted: Size?) -> Deed {
   id = existing else realm.open_issue(grains)
   realm.coinage.strike(id, coins)
   :minted(coins, grains)
+}
+
+// How many pennies the bullion would make, with the treasury's coins of one issue melted into it.
+fn most_reminted(realm: Realm, id: Size, grains: Grains) -> Size {
+  issue = realm.coinage.issues[id]
+  (realm.coinage.bullion + issue.at(:treasury) * issue.grains) / grains
+}
+
+// Why this year's issue, `id`, can't be reminted as ordered, or none if it can.
+fn remint_obstacle(realm: Realm, id: Size, grains: Grains, wanted: Size?) -> Refusal? {
+  issue = realm.coinage.issues[id]
+  if issue.grains == grains { return :dies_already_cut(grains) }
+
+  // An issue has one weight, so new dies would change the silver in any coin that isn't melted.
+  if issue.outside_treasury() > 0 { return :already_spent(issue.outside_treasury()) }
+
+  enough_for = most_reminted(realm, id, grains)
+  if wanted is some(coins) and coins > enough_for { return :too_little_silver(enough_for) }
+  none
+}
+
+// Melts this year's pennies, and strikes them again with other silver.
+fn remint(edit realm: Realm, grains: Grains, wanted: Size?) -> Deed {
+  id = realm.issue_of(realm.year) else fail Refusal.no_dies_to_recut
+  if remint_obstacle(realm, id, grains, wanted) is some(refusal) { fail refusal }
+
+  melted = realm.coinage.issues[id].at(:treasury)
+  coins = wanted else most_reminted(realm, id, grains)
+  realm.coinage.melt(id, melted)
+  realm.reopen_issue(id, grains)
+  realm.coinage.strike(id, coins)
+  :reminted(melted, coins, grains)
 }
 
 fn melt(edit realm: Realm, year: Size, wanted: Size?) -> Deed {
