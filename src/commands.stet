@@ -31,6 +31,7 @@ const offerings_rule = "Offerings come after taxes, from the year that a part is
 
 pub const help_text = """
   mint GRAINS [COINS]    strike bullion into pennies of 1 to 24 grains of silver
+  remint GRAINS [COINS]  melt this year's pennies, and mint with other silver
   melt ISSUE [COINS]     melt the treasury's coins of one issue, such as old or y3
   melt all               melt the whole treasury down
   pay [PENCE]            pay the soldiers' wages
@@ -45,9 +46,10 @@ pub const help_text = """
   coins                  see what's in each issue, and what people think is
   quit                   abdicate
   Leave out an amount in brackets, or type all for it, to do as much as you can.
-  The year's first order to mint fixes its silver. A recall melts the coins that
-  come in, and you keep or make up the difference. You always spend your poorest
-  coins first.
+  The year's first order to mint cuts its dies, and later ones use the same.
+  You may remint to cut them afresh, for free, until you've paid out any of this
+  year's pennies. A recall melts the coins that come in, and you keep or make up
+  the difference. You always spend your poorest coins first.
   {paragraph(anger_rule)}
   {paragraph(building_rule)}
   {paragraph(offerings_rule)}

@@ -174,7 +174,15 @@ pub fn confirm(deed: Deed, realm: Realm) -> Text {
 pub fn refuse(refusal: Refusal) -> Text {
   paragraph(match refusal {
     :no_such_issue => "No such issue was ever struck."
-    :dies_already_cut(grains) => "This year's dies are already cut for {grains.with_noun("grain")}."
+    :dies_already_cut(grains, can_remint) => {
+      hint = if can_remint {
+        " To melt this year's pennies and start afresh, type remint in place of mint."
+      } else {
+        ""
+      }
+
+      "This year's dies are already cut for {grains.with_noun("grain")}.{hint}"
+    }
     :too_little_bullion(enough_for) => "There's only bullion for {pennies(enough_for)}."
     :no_dies_to_recut => "No dies have been cut this year, so there's nothing to remint."
     :already_spent(coins) => "It's too late to recut the dies. You've paid out {pennies(coins)} of "

@@ -122,3 +122,7 @@ test "the introduction mentions the cathedral, and help gives its rules and the 
       )
     )
 }
+
+test "help gives the order to remint, and says when it's too late" {
+  expect commands.help_text.contains(each("remint GRAINS [COINS]", "until you've paid out any"))
+}

@@ -30,7 +30,7 @@ pub type Deed =
 
 pub type Refusal =
   | no_such_issue
-  | dies_already_cut(grains: Grains)
+  | dies_already_cut(grains: Grains, can_remint: Bool)
   | too_little_bullion(enough_for: Size)
   | no_dies_to_recut
   | already_spent(coins: Size)
@@ -109,7 +109,7 @@ pub fn obey(edit realm: Realm, order: Order) -> Deed {
   }
 }
 
-// The year's first order to mint fixes the silver in all of that year's pennies.
+// The year's first order to mint cuts its dies, and later ones have to fit them.
 fn mint(edit realm: Realm, grains: Grains, wanted: Size?) -> Deed {
   claim realm.is_no_more_deceived_than(old realm)
   spec was = (old realm).coinage
@@ -125,7 +125,8 @@ fn mint(edit realm: Realm, grains: Grains, wanted: Size?) -> Deed {
 
   existing = realm.issue_of(realm.year)
   if existing is some(id) and realm.coinage.issues[id].grains != grains {
-    fail Refusal.dies_already_cut(realm.coinage.issues[id].grains)
+    can_remint = remint_obstacle(realm, id, grains, wanted) is none
+    fail Refusal.dies_already_cut(realm.coinage.issues[id].grains, can_remint)
   }
 
   enough_for = realm.coinage.bullion / grains
@@ -146,7 +147,7 @@ fn most_reminted(realm: Realm, id: Size, grains: Grains) -> Size {
 // Why this year's issue, `id`, can't be reminted as ordered, or none if it can.
 fn remint_obstacle(realm: Realm, id: Size, grains: Grains, wanted: Size?) -> Refusal? {
   issue = realm.coinage.issues[id]
-  if issue.grains == grains { return :dies_already_cut(grains) }
+  if issue.grains == grains { return :dies_already_cut(grains, can_remint: false) }
 
   // An issue has one weight, so new dies would change the silver in any coin that isn't melted.
   if issue.outside_treasury() > 0 { return :already_spent(issue.outside_treasury()) }

@@ -10,7 +10,7 @@ test "melting the treasury and minting it thinner makes more pennies" {
 test "a year has one standard, however often the king mints" {
   var realm = Realm.new(1)
   expect obey(edit realm, :mint(20, 100)) == :minted(100, 20)
-  expect obey(edit realm, :mint(19, 100)) fails :dies_already_cut(20)
+  expect obey(edit realm, :mint(19, 100)) fails :dies_already_cut(20, true)
   expect obey(edit realm, :mint(20, 50)) == :minted(50, 20)
   expect realm.coinage.issues.size == 2 and realm.coinage.issues[1].at(:treasury) == 150
 }

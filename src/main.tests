@@ -280,10 +280,12 @@ test "a thinner penny finishes the spire, and scores 86" with scenarios {
 }
 
 test "a slip at the mint is put right, and leaves no mark on the account" with scenarios {
-  output = answers("melt all\nmint 2\nremint 18\npay\nrepair\nnext\nremint 20\n")
+  output = answers("melt all\nmint 2\nmint 18\nremint 18\npay\nrepair\nnext\nremint 20\n")
   expect output.contains("""
     The mint strikes 15,600 pennies of 2 grains.
       (Treasury 15,600d, bullion 0 grains.)
+    This year's dies are already cut for 2 grains. To melt this year's pennies and
+    start afresh, type remint in place of mint.
     The mint melts 15,600 pennies, and strikes 1,733 pennies of 18 grains.
       (Treasury 1,733d, bullion 6 grains.)
     """)
@@ -315,7 +317,8 @@ test "a remint counts the silver that it melts, and later orders use its dies" w
     Even with this year's issue melted, there's silver for only 800 pennies.
     The mint melts 400 pennies, and strikes 500 pennies of 12 grains.
       (Treasury 1,400d, bullion 3,600 grains.)
-    This year's dies are already cut for 12 grains.
+    This year's dies are already cut for 12 grains. To melt this year's pennies
+    and start afresh, type remint in place of mint.
     The mint strikes 300 pennies of 12 grains.
       (Treasury 1,700d, bullion 0 grains.)
     The mint melts 800 pennies, and strikes none. The dies are cut for 16 grains.
@@ -377,4 +380,10 @@ test "it's too late to remint once a penny has been paid out, in any way" with s
 
 test "paying in older coins doesn't stand in the way of a remint" with scenarios {
   expect answers("mint 24\nproclaim old 2\npay\nremint 12\n").contains("melts 400 pennies")
+}
+
+test "a refused mint points to remint only where that would be obeyed" with scenarios {
+  expect answers("mint 24\nmint 12 800\n").contains("remint")
+  expect answers(each("mint 24\nmint 12 801\n", "mint 24\npay 1\nmint 12\n"))
+    .ends_with("This year's dies are already cut for 24 grains.")
 }
