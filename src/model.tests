@@ -181,6 +181,27 @@ fn Model.build(edit self, courses: Int) -> Bool {
   true
 }
 
+// Remints the newest issue, if that can be done.
+fn Model.remint(edit self, grains: Int, wanted: Int?) {
+  newest = @coins.size - 1
+  melted = @coins[newest].held[treasury]
+  silver = @bullion + melted * @coins[newest].grains
+  count = wanted else silver / grains
+  if @coins[newest].grains == grains or @coins[newest].held.sum() > melted { return }
+  if count * grains > silver { return }
+
+  for estate, margin in [80, 40, 60] {
+    coins = @coins.sum(coin => coin.held[estate])
+    believed = @coins.sum(coin => coin.held[estate] * coin.beliefs[estate])
+    usual = if coins == 0 { 240 } else { believed / coins }
+    @coins[newest].beliefs[estate] = usual.clamp(10 * grains - margin, 10 * grains + margin)
+  }
+
+  @coins[newest].grains = grains
+  @coins[newest].held[treasury] = count
+  @bullion = silver - count * grains
+}
+
 fn Model.hoard_and_reprice(edit self, estate: Int) {
   value = @coins.sum(coin => coin.taken[estate] * coin.face)
   if value == 0 { return }
@@ -271,5 +292,27 @@ test "years pass as they do in the model" (
     model.pass(realm.fortune(), realm.wages_owed)
     _ = year.pass(edit realm)
     expect model_of(realm) == model
+  }
+}
+
+test "pennies are reminted as they are in the model" (
+  issues: [Scattered; 3],
+  first: Grains,
+  face: Face,
+  orders: [(Grains, u16?, u8); 4],  // An order to remint, and the wages that are paid after it.
+) {
+  var realm = Realm.new(1)
+  realm.coinage.import_bars(60_000)
+  for scattered in issues { scatter(edit realm, scattered) }
+  realm.coinage.import_bars(5000)
+  _ = crown.obey(edit realm, :mint(first, 100))
+  realm.coinage.proclaim(4, face)
+
+  for (grains, wanted, wages) in orders {
+    var model = model_of(realm)
+    model.remint(grains, wanted.map(count => count))
+    _ = crown.obey(edit realm, :remint(grains, wanted.map(count => count))) catch _ { :paid(0) }
+    expect model_of(realm) == model
+    _ = crown.obey(edit realm, :pay(Int(wages)))
   }
 }

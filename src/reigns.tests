@@ -14,6 +14,7 @@ import ./year
 // An order that names its issue by how many years ago it was struck, so that it usually exists.
 type Whim =
   | mint(Grains, u16?)
+  | remint(Grains, u16?)
   | melt(age: u8, u8?)
   | melt_all
   | pay(u16?)
@@ -26,6 +27,7 @@ fn order_for(whim: Whim, realm: Realm) -> Order {
   years = realm.coinage.issues.map(issue => issue.year).reversed()
   match whim {
     :mint(grains, coins) => :mint(grains, coins.map(count => count))
+    :remint(grains, coins) => :remint(grains, coins.map(count => count))
     :melt(age, coins) => :melt(years[age % years.size], coins.map(count => count))
     :melt_all => :melt_all
     :pay(halfpence) => :pay(halfpence.map(count => count))
@@ -57,15 +59,57 @@ fn check_step(before: Realm, after: Realm) {
   }
 }
 
+// A remint touches nothing but this year's issue, and only while the king holds all of it.
+fn check_remint(before: Realm, after: Realm) {
+  expect account.count_silver(after.coinage).summary().ends_with("= 240,000.")
+  id = before.coinage.issues.size - 1
+  was = before.coinage.issues[id]
+  [now] = after.coinage.issues[id..] else panic("not one issue for the year")
+  expect was.year == before.year and now.year == was.year and now.face == was.face
+  expect lying(was)[1..] == [0, 0, 0] and lying(now)[1..] == [0, 0, 0]
+  expect after.coinage.issues[..id] == before.coinage.issues[..id]
+
+  var rest = Realm { ..after, coinage: before.coinage }
+  for estate in Estate.all {
+    rest.folk(estate).beliefs[id] = before.folk(estate).beliefs[id]
+  }
+
+  expect rest == before
+}
+
+fn is_obeyed(take realm: Realm, order: Order) -> Bool {
+  _ = crown.obey(edit realm, order) catch _ { return false }
+  true
+}
+
+// A slip that's put right at once leaves just the realm that the right order would have.
+fn check_slip(realm: Realm, grains: Grains) {
+  amounts: List<Size?> = [none, 0, realm.coinage.bullion / 50]
+  for wanted in amounts {
+    var right = copy realm
+    _ = crown.obey(edit right, :mint(grains, wanted))
+    for slipped in amounts {
+      var mended = copy realm
+      _ = crown.obey(edit mended, :mint(25 - grains, slipped))
+      _ = crown.obey(edit mended, :remint(grains, wanted))
+      expect mended == right
+    }
+  }
+}
+
 fn give(edit realm: Realm, order: Order) {
   before = copy realm
   deed = crown.obey(edit realm, order) catch refusal {
     expect realm == before and is_readable(court.refuse(refusal))
+    if order is :mint(grains, coins) {
+      expect court.refuse(refusal).contains("remint") == is_obeyed(realm, :remint(grains, coins))
+    }
+
     return
   }
 
   expect is_readable(court.confirm(deed, realm))
-  check_step(before, realm)
+  if order is :remint(_, _) { check_remint(before, realm) } else { check_step(before, realm) }
 
   // No order rewrites the past, as the player reads it.
   expect court.annual_account(realm) == court.annual_account(before)
@@ -230,9 +274,11 @@ test "the rules hold whatever the king does" (
   var realm = Realm.new(seed)
   for (grains, whims) in plans {
     opening = copy realm.coinage.issues
+    check_slip(realm, grains)
     give(edit realm, :mint(grains, 0))
     for whim in whims { give(edit realm, order_for(whim, realm)) }
-    give(edit realm, :mint(grains, none))
+    dies = realm.coinage.issues[opening.size].grains  // A whim may have recut them.
+    give(edit realm, :mint(dies, none))
     if is_builder { give(edit realm, :build(none)) }  // Whims alone seldom get past the choir.
     give(edit realm, :pay(none))
     end_year(edit realm, opening)

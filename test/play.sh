@@ -52,6 +52,17 @@ melt y1' | head -n 100000
 } | timeout 60 "$PROGRAM" > out
 [ "$(grep -c 'the merchants would get only 39d' out)" = 50000 ]
 
+# A remint is just as quick after many other orders, and many other remints.
+{
+  echo 'mint 24'
+  yes 'melt old 0' | head -n 200000
+  yes 'remint 12
+remint 24' | head -n 200000
+  echo next
+} | timeout 60 "$PROGRAM" > out
+[ "$(grep -c 'melts 400 pennies, and strikes 800' out)" = 100000 ]
+expect_text '= 240,000.'
+
 code=0
 "$PROGRAM" --seed soon > out 2>&1 || code=$?
 [ "$code" = 2 ]
