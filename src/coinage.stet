@@ -94,6 +94,16 @@ pub spec fn net_flow(journal: [Entry], id: Int, region: Region) -> Int {
     })
 }
 
+// Leaving one issue out of a journal cancels its flows, and keeps those of the others.
+proof fn flow_without(journal: [Entry], forgotten: Int, id: Int, region: Region) {
+  claim net_flow(journal.filter(entry => entry.issue != forgotten), id, region)
+    == if id == forgotten { 0 } else { net_flow(journal, id, region) }
+
+  if journal.size > 0 {
+    flow_without(journal[..journal.size - 1], forgotten, id, region)
+  }
+}
+
 // An issue that's newer than the journal started with no coins.
 pub spec fn brought_forward(opening: [Issue], id: Int, region: Region) -> Int {
   if 0 <= id < opening.size { opening[id].within(region) } else { 0 }
@@ -153,9 +163,16 @@ pub fn Coinage.cut_dies(edit self, year: Size, grains: Grains) -> Size {
 // forgets what the old dies struck, so that the account shows no trace of them.
 pub fn Coinage.recut_dies(edit self, id: Size, grains: Grains) {
   require @opening.size <= id < @issues.size and @issues[id].held.sum() == 0
+  claim @issues == (old @issues).with_item_at(id, Issue { ..(old @issues)[id], grains })
 
   @issues[id].grains = grains
   @journal.retain(entry => entry.issue != id)
+  prove every other in 0..@issues.size, region: Region {
+    net_flow(@journal, other, region)
+      == if other == id { 0 } else { net_flow(old @journal, other, region) }
+  } by {
+    flow_without(old @journal, id, other, region)
+  }
 }
 
 // Turns the crown's bullion into coins in the treasury.

@@ -52,7 +52,10 @@ pub type Refusal =
 
 pub fn obey(edit realm: Realm, order: Order) -> Deed {
   claim if fails { identical(realm, old realm) }
-  claim realm.is_no_more_deceived_than(old realm)
+
+  // Only a remint gives an issue other silver or a fresh reputation, and never one that's in use.
+  claim order is :remint(_, _) or realm.is_no_more_deceived_than(old realm)
+  claim if order is :remint(_, _) { spares_issues_in_use(old realm, realm) }
 
   // No order alters the accounts, or what the next one starts from.
   claim realm.accounts == (old realm).accounts
@@ -157,8 +160,48 @@ fn remint_obstacle(realm: Realm, id: Size, grains: Grains, wanted: Size?) -> Ref
   none
 }
 
+// Whether every issue that's of another year, or has a coin outside the treasury, is just as it
+// was, and so is what people believe of it.
+spec fn spares_issues_in_use(before: Realm, after: Realm) -> Bool {
+  after.coinage.issues.size == before.coinage.issues.size
+    and every id, issue in before.coinage.issues {
+      if issue.year != before.year or issue.within(:anywhere) > issue.at(:treasury) {
+        after.coinage.issues[id] == issue and every estate: Estate {
+          after.people[Int(estate)].beliefs.get(id) == before.people[Int(estate)].beliefs.get(id)
+        }
+      }
+    }
+}
+
 // Melts this year's pennies, and strikes them again with other silver.
 fn remint(edit realm: Realm, grains: Grains, wanted: Size?) -> Deed {
+  claim spares_issues_in_use(old realm, realm)
+  spec was = (old realm).coinage
+  claim succeeds
+    == ((old realm).issue_of((old realm).year) is some(id)
+      and was.issues[id].grains != grains
+      and was.issues[id].within(:anywhere) == was.issues[id].at(:treasury)
+      and (wanted else 0) * grains
+        <= was.bullion + was.issues[id].at(:treasury) * was.issues[id].grains)
+
+  // All the old pennies go into the pot, and the new ones are as ordered, with the same name and
+  // value.
+  claim if succeeds and (old realm).issue_of((old realm).year) is some(id) {
+    melted = was.issues[id].at(:treasury)
+    silver = was.bullion + melted * was.issues[id].grains
+    new = realm.coinage.issues[id]
+    new.year == was.issues[id].year
+      and new.face == was.issues[id].face
+      and new.grains == grains
+      and new.at(:treasury) == (wanted else silver / grains)
+      and realm.coinage.bullion == silver - new.at(:treasury) * grains
+      and result == :reminted(melted, new.at(:treasury), grains)
+  }
+
+  claim every estate: Estate {
+    realm.people[Int(estate)].anger == (old realm).people[Int(estate)].anger
+  }
+
   id = realm.issue_of(realm.year) else fail Refusal.no_dies_to_recut
   if remint_obstacle(realm, id, grains, wanted) is some(refusal) { fail refusal }
 

@@ -185,6 +185,15 @@ pub fn Realm.open_issue(edit self, grains: Grains) -> Size {
 
 // Starts an issue afresh once all its coins are melted. Everyone takes it for a new penny.
 pub fn Realm.reopen_issue(edit self, id: Size, grains: Grains) {
+  claim every estate: Estate {
+    was = (old @people)[Int(estate)].beliefs
+    usual = believed_average((old @coinage).issues, was, estate)
+    10 <= usual <= 240
+      and id < was.size
+      and @people[Int(estate)].beliefs
+        == was.with_item_at(id, opinion.first_impression(estate, usual, grains))
+  }
+
   for estate in Estate.all {
     impression = opinion.first_impression(estate, @usual_penny(estate), grains)
     @folk(estate).beliefs[id] = impression
