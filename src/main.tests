@@ -387,3 +387,18 @@ test "a refused mint points to remint only where that would be obeyed" with scen
   expect answers(each("mint 24\nmint 12 801\n", "mint 24\npay 1\nmint 12\n"))
     .ends_with("This year's dies are already cut for 24 grains.")
 }
+
+test "a number alone names no issue, and nor does y0" with scenarios {
+  order = each("melt 0", "melt y0", "melt 0 5", "proclaim 0 2", "recall 0", "follow 0")
+  expect answers("{order}\nlook\n") == "{commands.Mistake.issue.advice}\n{answers("look\n")}"
+}
+
+test "melt 1 melts nothing, and melt y1 1 melts one penny" with scenarios {
+  expect answers("melt all\nmint 18\nmelt 1\nmelt y1 1\nmelt y20\n").ends_with("""
+      (Treasury 1,733d, bullion 6 grains.)
+    Name an issue as the account does, such as old or y3.
+    You melt 1 penny down to 18 grains.
+      (Treasury 1,732d, bullion 24 grains.)
+    No such issue was ever struck.
+    """)
+}
