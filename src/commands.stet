@@ -80,6 +80,9 @@ fn parse_grains(word: Str) -> Grains {
 
 // Returns the year of the issue that's named.
 fn parse_issue(word: Str) -> Size {
+  // A number alone never names an issue, so an amount can't be taken for one.
+  claim if word.parse_digits(10) is not none { fails }
+
   if word == "old" { return 0 }
   year = word.trim_prefix("y").parse_digits(10) else fail Mistake.issue
   Size.of(year) else fail Mistake.issue

@@ -109,3 +109,21 @@ test "remint is read as mint is, mistakes and all" (word: Text) {
   :order(:mint(silver, amount)) = command else panic("not an order to mint")
   expect parse("remint {grains} {coins}") == :order(:remint(silver, amount))
 }
+
+test "an order takes a word for an issue just when the account would print that word" {
+  names = Map.of(List.filled_by(10_000, year => year), year => (wording.issue_name(year), year))
+  for word in words_of(["old", "y", "0", "1", "9", ",", "-"], 4) {
+    if word.is_empty() { continue }
+    if names.get(word) is some(year) {
+      expect parse("melt {word}") == :order(:melt(year, none))
+      expect parse("melt {word} 5") == :order(:melt(year, 5))
+      expect parse("recall {word}") == :order(:recall(year))
+      expect parse("proclaim {word} 2") == :order(:proclaim(year, 4))
+      expect parse("follow {word}") == :follow(year)
+    } else {
+      for order in ["melt _", "melt _ all", "melt _ 5", "recall _", "proclaim _ 2", "follow _"] {
+        expect parse(order.replace("_", word)) fails :issue
+      }
+    }
+  }
+}
