@@ -78,13 +78,15 @@ fn parse_grains(word: Str) -> Grains {
   Grains.of(number) else fail Mistake.grains
 }
 
-// Returns the year of the issue that's named.
+// Returns the year of an issue that's named as the account names it, which is never y0 or y03.
 fn parse_issue(word: Str) -> Size {
   // A number alone never names an issue, so an amount can't be taken for one.
   claim if word.parse_digits(10) is not none { fails }
 
   if word == "old" { return 0 }
-  year = word.trim_prefix("y").parse_digits(10) else fail Mistake.issue
+  digits = word.strip_prefix("y") else fail Mistake.issue
+  if digits.starts_with("0") { fail Mistake.issue }
+  year = digits.parse_digits(10) else fail Mistake.issue
   Size.of(year) else fail Mistake.issue
 }
 

@@ -3,13 +3,13 @@ test "orders are read in any case, with any spacing" {
   expect parse("  MINT   1\t1,200 ") == :order(:mint(1, 1200))
   expect parse("melt all") == :order(:melt_all)
   expect parse("melt old 5") == :order(:melt(0, 5))
-  expect parse(each("melt y3", "melt 3")) == :order(:melt(3, none))
+  expect parse("melt y3") == :order(:melt(3, none))
 }
 
 test "a mistake is named" {
   expect parse(each("mint", "mint 0", "mint 25", "mint -3", "mint 18.5")) fails :grains
   expect parse(each("mint 18 -1", "mint 18 ,", "melt old 99999999999999999999")) fails :amount
-  expect parse(each("melt", "melt y", "melt crown")) fails :issue
+  expect parse(each("melt", "melt y", "melt crown", "melt 3")) fails :issue
   expect parse(each("dance", "mint 18 1 1", "quit now")) fails :unknown
 }
 
@@ -82,7 +82,8 @@ test "every sum that the game prints is read back" (halfpence: Size) {
 }
 
 test "all means just what leaving the amount out does" (grains: Grains, issue: Size) {
-  for order in ["mint {grains}", "melt y{issue}", "melt old", "pay", "repair", "build"] {
+  name = wording.issue_name(issue)
+  for order in ["mint {grains}", "melt {name}", "melt old", "pay", "repair", "build"] {
     expect parse("{order} all") == parse(order) and parse("{order} ALL") == parse(order)
   }
 }
