@@ -402,3 +402,34 @@ test "melt 1 melts nothing, and melt y1 1 melts one penny" with scenarios {
     No such issue was ever struck.
     """)
 }
+
+// How history judges fourteen years of 16-grain pennies, and a last year of these orders.
+fn debasers_epitaph(orders: Str) -> Text {
+  years = "melt all\nmint 16\npay\nrepair\nnext\n".repeat(14)
+  ending = answers("{years}melt all\n{orders}\nnext\n").cut_text("You die in your bed").1
+  (ending else panic("the king fell")).replace("\n", " ")
+}
+
+test "crying down honest pennies doesn't buy a debaser a good name" with scenarios {
+  text = debasers_epitaph("mint 24\nproclaim y15 0.5")
+  expect text.contains("Osric the Artful. They give you 30 of 40 for the coin")
+  expect text.contains("53 in all.") and text.ends_with("and leave 18.0.")
+}
+
+test "a last honest issue helps a debaser, and so does crying down a bad one" with scenarios {
+  (orders, left, coin, score) = each(
+    ("mint 24", "18.8", 31, 54),
+    ("mint 16\npay\nrepair\nproclaim y14 0.5", "17.4", 29, 53),
+    ("mint 16\npay\nrepair", "16.1", 26, 52),
+  )
+
+  text = debasers_epitaph(orders)
+  expect text.contains("{coin} of 40 for the coin") and text.contains("{score} in all.")
+  expect text.ends_with("and leave {left}.")
+}
+
+test "halfpennies of 12 grains count as honest money" with scenarios {
+  text = debasers_epitaph("mint 12\nproclaim y15 0.5")
+  expect text.contains("31 of 40 for the coin") and text.contains("54 in all.")
+  expect text.ends_with("and leave 18.8.")
+}
