@@ -29,6 +29,9 @@ fn standard(realm: Realm) -> Int {
   spec grains = realm.coinage.issues.sum(issue => in_use(issue) * issue.grains)
   claim result == if halfpence == 0 { 0 } else { 20 * grains / halfpence }
 
+  // No proclamation makes the money seem better than honest pennies.
+  claim result <= 240
+
   places = Estate.all.map(estate => coinage.Place.purse(estate)) + [coinage.Place.treasury]
   value = places.sum(place => realm.coinage.value_at(place))
   silver = places.sum(place => realm.coinage.silver_at(place))

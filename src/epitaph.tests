@@ -76,3 +76,40 @@ test "the Sterling needs 21 grains, under 10 leaks and under 30 anger" {
   for edit folk in realm.people { folk.anger = anger }
   expect write(realm, :old_age).replace("\n", " ").contains("Osric {name}.")
 }
+
+type Pile { grains: coinage.Grains, face: coinage.Face, coins: u8 }
+
+// A realm whose only coins are these, each pile an issue of its own in the treasury.
+fn realm_holding(piles: [Pile]) -> Realm {
+  var money = coinage.Coinage.new()
+  for year, pile in piles {
+    money.import_bars(Int(pile.coins) * pile.grains)
+    id = money.cut_dies(year, pile.grains)
+    money.strike(id, pile.coins)
+    money.proclaim(id, pile.face)
+  }
+
+  Realm { ..Realm.new(1), coinage: money }
+}
+
+// The figure that an epitaph ends with.
+fn grains_left(realm: Realm, ending: Ending) -> F64 {
+  figure = write(realm, ending).cut_text("and leave ").1 else panic("no figure")
+  figure.trim_suffix(".").to_float() else panic("not a number")
+}
+
+test "no coins are judged better than honest pennies of the same value" (
+  others: [Pile; 2],
+  grains: coinage.Grains,
+  ending: Ending,
+) {
+  for face in 1..=4 {
+    proclaimed = realm_holding([others[0], others[1], Pile { grains, face, coins: 100 }])
+    pennies = Pile { grains: 24, face: penny, coins: u8(50 * face) }
+    honest = realm_holding([others[0], others[1], pennies])
+    expect grains_left(proclaimed, ending) <= grains_left(honest, ending)
+
+    // With 24 grains or more for each 1d, the points and the name are just those of honest pennies.
+    if grains >= 12 * face { expect write(proclaimed, ending) == write(honest, ending) }
+  }
+}
