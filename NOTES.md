@@ -15,6 +15,7 @@
 9. Every standing course of the cathedral was paid for in full, no year lays more than three, and a finished part never falls.
 10. A `mint` that's put right at once by `remint` leaves the same reign as the right `mint` alone would have.
 11. A number alone never names an issue.
+12. However a coin is proclaimed, history never counts it as better than an honest penny.
 
 ## Other rules that a player would notice
 - A reign lasts 15 years, unless the roof falls in or the people rise first.
@@ -45,7 +46,7 @@
 - From the year that the shrine is finished, pilgrims pay 100d in the worst of the coins abroad, or all that's there if it's less. Neither prices nor pirates change that sum.
 - Offerings aren't taxes or takings, and anger nobody. The pilgrims' coins count under "Came home". Under the account, each offering that has begun is given as what reached the treasury, at that year's proclaimed values, with the average silver in a coin rounded down to a tenth of a grain.
 - If no course was laid all year, one falls as the year ends, even in a reign's last year. None falls in a drought or from a finished part, and nothing is refunded. The fall is told once, at `next`, and isn't part of the account.
-- A king who survives is scored out of 100: 40 for the real silver in the money in use, 15 for the roof and 15 for the peace, each rounded down, and one for each standing course. With the spire finished he's Osric the Builder, whatever other name he has earned.
+- A king who survives is scored out of 100: 40 for the silver that history finds in the money in use, 15 for the roof and 15 for the peace, each rounded down, and one for each standing course. With the spire finished he's Osric the Builder, whatever other name he has earned.
 - An issue's year is typed with no leading zero, as the account prints it. So `y03` is a mistake, as `y0` is.
 - An amount may have commas only between its thousands, as in 1,200. So `pay 12,5` is a mistake.
 - The game's answers fit in 80 columns.

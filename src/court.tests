@@ -119,6 +119,8 @@ test "the introduction mentions the cathedral, and help gives its rules and the 
         "2% of the purse of each estate whose anger is under 30 when you type next",
         "pilgrims, with 100d",
         "out of 100: 40 for the coin, 15 for the roof, 15 for the peace and 30 for the cathedral",
+        "No coin is judged to hold more than 24 grains for each 1d that it passes for",
+        "one at 0.5d counts as 12 at most",
       )
     )
 }

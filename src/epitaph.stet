@@ -13,7 +13,9 @@ const full_score = coin_points + roof_points + peace_points + Part.spire.courses
 
 pub const score_rule = "If you survive, history scores you out of {full_score}: {coin_points} for "
   + "the coin, {roof_points} for the roof, {peace_points} for the peace and {Part.spire.courses} "
-  + "for the cathedral, at one for each standing course."
+  + "for the cathedral, at one for each standing course. No coin is judged to hold more than "
+  + "{full_weight} grains for each 1d that it passes for, so one at 0.5d counts as "
+  + "{full_weight / penny} at most."
 
 // Coins that are buried or abroad aren't in use.
 spec fn in_use(issue: Issue) -> Int {
@@ -23,10 +25,17 @@ spec fn in_use(issue: Issue) -> Int {
     + issue.at(:purse(:soldiers))
 }
 
-// The real silver in 1d of the money that's in use, in tenths of a grain. Hoards don't count.
+// A coin that's cried down counts as honest at best, so its surplus can't make up for bad coins.
+fn judged_grains(issue: Issue) -> Int {
+  claim result == min(issue.grains, 12 * issue.face)
+
+  min(issue.grains, full_weight * issue.face / penny)
+}
+
+// The silver that history finds in 1d of the money that's in use, in tenths of a grain.
 fn standard(realm: Realm) -> Int {
   spec halfpence = realm.coinage.issues.sum(issue => in_use(issue) * issue.face)
-  spec grains = realm.coinage.issues.sum(issue => in_use(issue) * issue.grains)
+  spec grains = realm.coinage.issues.sum(issue => in_use(issue) * judged_grains(issue))
   claim result == if halfpence == 0 { 0 } else { 20 * grains / halfpence }
 
   // No proclamation makes the money seem better than honest pennies.
@@ -34,11 +43,22 @@ fn standard(realm: Realm) -> Int {
 
   places = Estate.all.map(estate => coinage.Place.purse(estate)) + [coinage.Place.treasury]
   value = places.sum(place => realm.coinage.value_at(place))
-  silver = places.sum(place => realm.coinage.silver_at(place))
+  silver = places.sum(place => {
+    realm.coinage.issues.sum(issue => issue.at(place) * judged_grains(issue))
+  })
+
   proof adds_up_in_use(realm.coinage.issues)
   prove value == halfpence
   prove silver == grains
+  proof is_honest_at_best(realm.coinage.issues)
   if value == 0 { 0 } else { 10 * penny * silver / value }
+}
+
+proof fn is_honest_at_best(issues: [Issue]) {
+  claim issues.sum(issue => in_use(issue) * judged_grains(issue))
+    <= 12 * issues.sum(issue => in_use(issue) * issue.face)
+
+  if issues.size > 0 { is_honest_at_best(issues[..issues.size - 1]) }
 }
 
 proof fn adds_up_in_use(issues: [Issue]) {
@@ -47,11 +67,11 @@ proof fn adds_up_in_use(issues: [Issue]) {
       + issues.sum(issue => issue.at(:purse(:farmers)) * issue.face)
       + issues.sum(issue => issue.at(:purse(:merchants)) * issue.face)
       + issues.sum(issue => issue.at(:purse(:soldiers)) * issue.face)
-  claim issues.sum(issue => in_use(issue) * issue.grains)
-    == issues.sum(issue => issue.at(:treasury) * issue.grains)
-      + issues.sum(issue => issue.at(:purse(:farmers)) * issue.grains)
-      + issues.sum(issue => issue.at(:purse(:merchants)) * issue.grains)
-      + issues.sum(issue => issue.at(:purse(:soldiers)) * issue.grains)
+  claim issues.sum(issue => in_use(issue) * judged_grains(issue))
+    == issues.sum(issue => issue.at(:treasury) * judged_grains(issue))
+      + issues.sum(issue => issue.at(:purse(:farmers)) * judged_grains(issue))
+      + issues.sum(issue => issue.at(:purse(:merchants)) * judged_grains(issue))
+      + issues.sum(issue => issue.at(:purse(:soldiers)) * judged_grains(issue))
 }
 
 table epithet(is_sound: Bool, is_dry: Bool, is_loved: Bool) -> Str {
@@ -65,10 +85,9 @@ table epithet(is_sound: Bool, is_dry: Bool, is_loved: Bool) -> Str {
   false | false | false => "the Bad Penny"
 }
 
-// Crying the coin down can put more than 24 grains in 1d, which earns nothing extra.
 fn judgment(realm: Realm) -> Text {
   anger = realm.people.sum(folk => folk.anger) / realm.people.size
-  coin = coin_points * min(standard(realm), 10 * full_weight) / (10 * full_weight)
+  coin = coin_points * standard(realm) / (10 * full_weight)
   roof = roof_points * (fatal_leaks - realm.leaks) / fatal_leaks
   peace = peace_points * (fatal_anger - anger) / fatal_anger
   courses = realm.cathedral.courses

@@ -45,7 +45,7 @@ test "crying the coin down earns no more than an honest penny does" {
   var realm = Realm { ..Realm.new(1), leaks: 0 }
   realm.coinage.proclaim(0, 1)
   text = write(realm, :old_age)
-  expect text.contains("70 in all") and text.contains("leave 48.0.")
+  expect text.contains("70 in all") and text.contains("leave 24.0.")
 }
 
 test "a realm with no money in use scores nothing for its coin" {
