@@ -433,3 +433,29 @@ test "halfpennies of 12 grains count as honest money" with scenarios {
   expect text.contains("31 of 40 for the coin") and text.contains("54 in all.")
   expect text.ends_with("and leave 18.8.")
 }
+
+// What reign 29 answers to the last of these orders, as far as the treasury, on one line.
+fn last_answer(earlier: Str, order: Str) -> Text {
+  reply = answers("{earlier}{order}\n").trim_prefix(answers(earlier))
+  reply.cut_text("(Treasury").0.words().list().join(" ")
+}
+
+test "a recall counts the coins that were buried in earlier years" with scenarios {
+  first_year = "melt all\nmint 18\npay\nrepair\nnext\n"
+  expect last_answer(first_year + "mint 12 0\n", "recall old")
+    == "The mint takes in 1,772 pennies, and gives back 1,772 of this year's. "
+      + "Another 3,167 pennies can't be found, and the gardens look freshly dug."
+  expect last_answer(first_year + "mint 24 0\n", "recall old").starts_with(
+    "The mint takes in 3,353 pennies, and gives back 3,353 of this year's. "
+      + "Another 1,586 pennies can't be found"
+  )
+  expect last_answer(first_year + "mint 24 0\n", "recall y1")
+    == "The mint takes in 225 pennies, and gives back 225 of this year's."
+}
+
+test "a recall that buries nothing tells of old hoards, and of no digging" with scenarios {
+  years = "melt all\nmint 20\npay\nrepair\nnext\n".repeat(5)
+  expect last_answer(years + "mint 20 0\n", "recall y4")
+    == "The mint takes in 623 pennies, and gives back 623 of this year's. "
+      + "Another 52 pennies can't be found."
+}
