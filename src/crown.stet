@@ -491,6 +491,13 @@ fn order_recall(edit realm: Realm, year: Size) -> Deed {
       and every estate: Estate { was_recalled(old realm, realm, estate, old_id, new_id) }
   }
 
+  // The king is told of every coin of that issue that's still at home, outside his treasury.
+  claim if succeeds and (old realm).issue_of(year) is some(id) {
+    left = realm.coinage.issues[id]
+    result is :recalled(_, _, missing)
+      and missing == left.within(:anywhere) - left.at(:abroad) - left.at(:treasury)
+  }
+
   old_id = realm.issue_of(year) else fail Refusal.no_such_issue
   new_id = realm.issue_of(realm.year) else fail Refusal.no_dies
   if old_id == new_id { fail Refusal.recalls_itself }

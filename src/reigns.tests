@@ -8,7 +8,7 @@ import ./epitaph
 import ./estates { Estate }
 import ./fortune
 import ./realm { Realm }
-import ./wording { issue_name }
+import ./wording { issue_name, pennies }
 import ./year
 
 // An order that names its issue by how many years ago it was struck, so that it usually exists.
@@ -97,6 +97,20 @@ fn check_slip(realm: Realm, grains: Grains) {
   }
 }
 
+// Checks a recall's answer against the issue's coins, as they lay before it and after.
+fn check_recall_answer(answer: Str, before: Issue, after: Issue) {
+  told = answer.words().list().join(" ")
+  hoarded = lying(after)[2]
+  expect told.contains("takes in {pennies(lying(before).sum() - lying(after).sum())},")
+  expect told.contains("can't be found") == (hoarded > 0)
+  if hoarded > 0 {
+    expect told.contains("Another {pennies(hoarded)} can't be found")
+  }
+
+  expect told.contains("dug")
+    == Estate.all.any(estate => after.at(:hoard(estate)) > before.at(:hoard(estate)))
+}
+
 fn give(edit realm: Realm, order: Order) {
   before = copy realm
   deed = crown.obey(edit realm, order) catch refusal {
@@ -108,7 +122,8 @@ fn give(edit realm: Realm, order: Order) {
     return
   }
 
-  expect is_readable(court.confirm(deed, realm))
+  answer = court.confirm(deed, realm)
+  expect is_readable(answer)
   if order is :remint(_, _) { check_remint(before, realm) } else { check_step(before, realm) }
 
   // No order rewrites the past, as the player reads it.
@@ -118,8 +133,10 @@ fn give(edit realm: Realm, order: Order) {
   }
 
   // A recall gives everyone their money's proclaimed value back, to within a coin.
-  if order is :recall(_) {
+  if order is :recall(issue_year) {
     expect Estate.all.all(estate => 0 <= wealth(realm, estate) - wealth(before, estate) < 4)
+    id = realm.issue_of(issue_year) else panic("no such issue")
+    check_recall_answer(answer, before.coinage.issues[id], realm.coinage.issues[id])
   }
 }
 
