@@ -38,6 +38,7 @@
 - The refusal of a `mint` with other silver points to `remint` just when a `remint` of the same grains and amount would be obeyed.
 - A recall is a recoinage: the owners get this year's pennies at the proclaimed value, and the crown keeps or makes up the difference in silver.
 - A recall makes people look hard at the new coin. If they think it worse, they bury half of what's in their purses and keep their hoards. It's refused whole if the crown can't replace what would come in.
+- A recall's answer counts all of that issue's coins that then lie in hoards as those that "can't be found", whenever they were buried, and none that are abroad. It leaves the sentence out if there are none, and speaks of fresh digging only if this recall buried some.
 - Every reign opens with a quiet year, raiders and gales. The seed only shuffles the other twelve years.
 - The cathedral starts with no courses. The choir is finished at 5, the shrine at 15 and the spire at 30, which ends the work.
 - A course costs 20d to the farmers and 40d to the merchants, each at that estate's prices. Each is rounded down to a halfpenny for one course, and then multiplied. An order pays the farmers for all its courses and then the merchants, and both payments are takings.

@@ -148,11 +148,12 @@ pub fn confirm(deed: Deed, realm: Realm) -> Text {
     :proclaimed(year, face, grains) =>
       "The heralds cry the {issue_name(year)} penny at {money(face)}. "
         + "It still holds {grains.with_noun("grain")}."
-    :recalled(handed_in, replacements, hidden) => {
-      bailiffs = if hidden == 0 {
-        ""
+    :recalled(handed_in, replacements, missing, has_buried) => {
+      digging = if has_buried { ", and the gardens look freshly dug" } else { "" }
+      bailiffs = if missing > 0 {
+        " Another {pennies(missing)} can't be found{digging}."
       } else {
-        " Another {pennies(hidden)} can't be found, and the gardens look freshly dug."
+        ""
       }
 
       "The mint takes in {pennies(handed_in)}, and gives back {replacements.with_commas()} of "
@@ -162,7 +163,7 @@ pub fn confirm(deed: Deed, realm: Realm) -> Text {
 
   coin = money(realm.coinage.value_at(:treasury))
   left = "  (Treasury {coin}, bullion {realm.coinage.bullion.with_noun("grain")}.)"
-  reaction = if deed is :recalled(_, _, _) | :proclaimed(_, _, _) {
+  reaction = if deed is :recalled(_, _, _, _) | :proclaimed(_, _, _) {
     "\n{people(realm)}"
   } else {
     ""

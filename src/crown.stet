@@ -26,7 +26,7 @@ pub type Deed =
   | repaired(leaks: Size, halfpence: Size)
   | built(courses: Size, halfpence: Size, finished: Part?)
   | proclaimed(year: Size, face: Face, grains: Grains)
-  | recalled(handed_in: Size, replacements: Size, hidden: Size)
+  | recalled(handed_in: Size, replacements: Size, missing: Size, has_buried: Bool)
 
 pub type Refusal =
   | no_such_issue
@@ -494,7 +494,7 @@ fn order_recall(edit realm: Realm, year: Size) -> Deed {
   // The king is told of every coin of that issue that's still at home, outside his treasury.
   claim if succeeds and (old realm).issue_of(year) is some(id) {
     left = realm.coinage.issues[id]
-    result is :recalled(_, _, missing)
+    result is :recalled(_, _, missing, _)
       and missing == left.within(:anywhere) - left.at(:abroad) - left.at(:treasury)
   }
 
@@ -507,5 +507,6 @@ fn order_recall(edit realm: Realm, year: Size) -> Deed {
   if plan.shortfall(realm) > 0 { fail Refusal.cannot_replace(plan.shortfall(realm)) }
 
   plan.carry_out(edit realm)
-  :recalled(plan.handed_in(), plan.replacements(), plan.hidden())
+  missing = Estate.all.sum(estate => realm.coinage.issues[old_id].at(:hoard(estate)))
+  :recalled(plan.handed_in(), plan.replacements(), missing, has_buried: plan.hidden() > 0)
 }

@@ -72,7 +72,7 @@ test "crying a coin down angers those who hold it, and can't be undone that year
 test "a recall into thinner coin profits the crown, and drives half the old coin underground" {
   var realm = Realm.new(1)
   _ = obey(edit realm, :mint(12, 0))
-  expect obey(edit realm, :recall(0)) == :recalled(2450, 2450, 2450)
+  expect obey(edit realm, :recall(0)) == :recalled(2450, 2450, 2450, true)
   expect realm.coinage.bullion == 9600 + 2450 * 12
   expect realm.coinage.issues.map(issue => issue.at(:hoard(:farmers))) == [1000, 0]
   expect realm.coinage.issues.map(issue => issue.at(:purse(:farmers))) == [0, 1000]
@@ -84,14 +84,14 @@ test "a recall shows up a cheat that would have passed in the market" {
   var realm = Realm.new(1)
   _ = obey(edit realm, :mint(20, 0))
   expect realm.people.all(folk => folk.beliefs[1] == 240)
-  expect obey(edit realm, :recall(0)) == :recalled(2450, 2450, 2450)
+  expect obey(edit realm, :recall(0)) == :recalled(2450, 2450, 2450, true)
   expect realm.people.all(folk => folk.beliefs[1] == 210)
 }
 
 test "people who lose nothing bring everything" {
   var realm = Realm.new(1)
   _ = obey(edit realm, :mint(24, 0))
-  expect obey(edit realm, :recall(0)) == :recalled(4900, 4900, 0)
+  expect obey(edit realm, :recall(0)) == :recalled(4900, 4900, 0, false)
   expect realm.people.all(folk => folk.anger == 0)
 }
 
@@ -105,7 +105,7 @@ test "a recall into better coin is paid for with the crown's silver" {
   expect obey(edit realm, :recall(1)) fails :cannot_replace(9600)
   _ = obey(edit realm, :melt(0, 400))
   _ = obey(edit realm, :mint(24, 399))
-  expect obey(edit realm, :recall(1)) == :recalled(800, 800, 0)
+  expect obey(edit realm, :recall(1)) == :recalled(800, 800, 0, false)
   expect realm.coinage.bullion == 0 and realm.coinage.issues[2].at(:purse(:farmers)) == 800
 }
 
@@ -129,7 +129,7 @@ test "people who underrate the old coin give it up gladly" {
   var realm = Realm.new(1)
   _ = obey(edit realm, :mint(20, 0))
   for edit folk in realm.people { folk.beliefs = [200, 200] }
-  expect obey(edit realm, :recall(0)) == :recalled(4900, 4900, 0)
+  expect obey(edit realm, :recall(0)) == :recalled(4900, 4900, 0, false)
   expect realm.people.all(folk => folk.anger == 0)
 }
 
@@ -142,7 +142,7 @@ test "people who overrate the old coin hide it from a better one, and feel robbe
   _ = obey(edit realm, :melt_all)
   _ = obey(edit realm, :mint(16, 0))
   realm.folk(:soldiers).beliefs = [240, 240, 160]
-  expect obey(edit realm, :recall(1)) == :recalled(50, 50, 51)
+  expect obey(edit realm, :recall(1)) == :recalled(50, 50, 101, true)
   expect realm.coinage.issues[1].at(:hoard(:soldiers)) == 101
   expect realm.folk(:soldiers).anger == 15 + 2  // A third of 50d seems lost, out of their 551d.
 }
@@ -153,14 +153,14 @@ test "a recall judges and repays both coins at their proclaimed values" {
   _ = obey(edit realm, :proclaim(0, 3))
   expect obey(edit realm, :recall(0)) fails :cannot_replace(7350 * 18 - 4900 * 24 - 9600)
   _ = obey(edit realm, :melt_all)
-  expect obey(edit realm, :recall(0)) == :recalled(4900, 7350, 0)
+  expect obey(edit realm, :recall(0)) == :recalled(4900, 7350, 0, false)
 }
 
 test "the bailiffs anger nobody from whom they get nothing" {
   var realm = Realm.new(1)
   realm.coinage.move(0, 400, :purse(:soldiers), :hoard(:soldiers), :saving)
   _ = obey(edit realm, :mint(12, 0))
-  expect obey(edit realm, :recall(0)) == :recalled(2250, 2250, 2250)
+  expect obey(edit realm, :recall(0)) == :recalled(2250, 2250, 2650, true)
   expect realm.folk(:soldiers).anger == 0
 }
 

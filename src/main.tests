@@ -445,10 +445,9 @@ test "a recall counts the coins that were buried in earlier years" with scenario
   expect last_answer(first_year + "mint 12 0\n", "recall old")
     == "The mint takes in 1,772 pennies, and gives back 1,772 of this year's. "
       + "Another 3,167 pennies can't be found, and the gardens look freshly dug."
-  expect last_answer(first_year + "mint 24 0\n", "recall old").starts_with(
-    "The mint takes in 3,353 pennies, and gives back 3,353 of this year's. "
-      + "Another 1,586 pennies can't be found"
-  )
+  expect last_answer(first_year + "mint 24 0\n", "recall old")
+    == "The mint takes in 3,353 pennies, and gives back 3,353 of this year's. "
+      + "Another 1,586 pennies can't be found, and the gardens look freshly dug."
   expect last_answer(first_year + "mint 24 0\n", "recall y1")
     == "The mint takes in 225 pennies, and gives back 225 of this year's."
 }
