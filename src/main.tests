@@ -458,3 +458,18 @@ test "a recall that buries nothing tells of old hoards, and of no digging" with 
     == "The mint takes in 623 pennies, and gives back 623 of this year's. "
       + "Another 52 pennies can't be found."
 }
+
+test "a sum may end in .0, .00 or .50, and a halfpenny needs no pence" with scenarios {
+  output = answers("pay 2.0\npay 1.50\npay .5\npay 10.00d\nproclaim old 1.50\n")
+  owed = output.lines().filter_map(line => line.cut_text("and are owed ").1)
+  expect owed == ["898d.", "896d.", "895d.", "885d."]
+  expect output.contains("(Treasury 1,327.5d,")
+  expect answers("proclaim old .5\n").starts_with("The heralds cry the old penny at 0.5d.")
+}
+
+test "other fractions are mistakes, and so is any fraction of a grain or a leak" with scenarios {
+  expect answers("pay {each("1.25", "1.05", "1.500", "2.", ".")}\n")
+    == commands.Mistake.pence.advice
+  expect answers("mint 20.0\n") == commands.Mistake.grains.advice
+  expect answers("repair 1.0\n") == commands.Mistake.amount.advice
+}
