@@ -128,3 +128,43 @@ test "an order takes a word for an issue just when the account would print that 
     }
   }
 }
+
+// The halfpence that a word spells, found by trying every ending that a sum may have.
+fn sum_spelled(word: Str) -> Int? {
+  for unit in ["", "d"] {
+    for (fraction, halfpence) in [("", 0), (".0", 0), (".00", 0), (".5", 1), (".50", 1)] {
+      pence = word.strip_suffix(fraction + unit) else continue
+      if pence.is_empty() and halfpence == 1 { return 1 }
+      if is_whole_number(pence) { return 2 * (try pence.replace(",", "").to_int()) + halfpence }
+    }
+  }
+
+  none
+}
+
+test "a sum is read just when it's spelled in pence and halfpence, and as that sum" {
+  for pence in ["", "1,200", "12,5"] {
+    for rest in words_of(["0", "1", "5", ".", "d"], 5) {
+      word = pence + rest
+      if word.is_empty() { continue }
+      if sum_spelled(word) is some(halfpence) {
+        expect parse("pay {word}") == :order(:pay(halfpence))
+        if Face.of(halfpence) is some(face) {
+          expect parse("proclaim old {word}") == :order(:proclaim(0, face))
+        } else {
+          expect parse("proclaim old {word}") fails :face
+        }
+      } else {
+        for order in ["pay", "proclaim old"] { expect parse("{order} {word}") fails :pence }
+      }
+    }
+  }
+}
+
+test "grains, coins, leaks and courses take no fraction" {
+  word = each("", "2") + each(".0", ".00", ".5", ".50")
+  expect parse("{each("mint", "remint")} {word}") fails :grains
+  for order in ["mint 9", "remint 9", "melt old", "repair", "build"] {
+    expect parse("{order} {word}") fails :amount
+  }
+}
