@@ -50,5 +50,6 @@
 - A king who survives is scored out of 100: 40 for the silver that history finds in the money in use, 15 for the roof and 15 for the peace, each rounded down, and one for each standing course. With the spire finished he's Osric the Builder, whatever other name he has earned.
 - An issue's year is typed with no leading zero, as the account prints it. So `y03` is a mistake, as `y0` is.
 - An amount may have commas only between its thousands, as in 1,200. So `pay 12,5` is a mistake.
+- A sum in pence may end in `.0`, `.00`, `.5` or `.50`, and then in `d`. The pence may be left out only before `.5` or `.50`. Any other fraction is a mistake, even `1.500`. Grains, coins, leaks and courses are whole numbers.
 - The game's answers fit in 80 columns.
 - The end of input ends the game. Nothing is saved.

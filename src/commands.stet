@@ -63,12 +63,18 @@ fn parse_amount(word: Str) -> Size {
   Size.of(number) else fail Mistake.amount
 }
 
-// Reads a sum such as 250 or 1.5d, and returns it in halfpence.
+// Reads a sum such as 250, 2.00, 1.5d or .50, and returns it in halfpence.
 fn parse_pence(word: Str) -> Size {
   (whole, fraction) = word.trim_suffix("d").cut('.')
-  if fraction is some(digits) and digits != "5" { fail Mistake.pence }
+  halfpence = match fraction else "0" {
+    "0" | "00" => 0
+    "5" | "50" => 1
+    else => fail Mistake.pence  // Even 1.500 is refused, since some would mean 1,500 by it.
+  }
+
+  if whole.is_empty() and halfpence == 1 { return 1 }
   pence = parse_amount(whole) catch _ { fail Mistake.pence }
-  Size.of(pence * penny + if fraction is none { 0 } else { 1 }) else fail Mistake.pence
+  Size.of(pence * penny + halfpence) else fail Mistake.pence
 }
 
 fn parse_face(word: Str) -> Face { Face.of(parse_pence(word)) else fail Mistake.face }
