@@ -473,3 +473,19 @@ test "other fractions are mistakes, and so is any fraction of a grain or a leak"
   expect answers("mint 20.0\n") == commands.Mistake.grains.advice
   expect answers("repair 1.0\n") == commands.Mistake.amount.advice
 }
+
+// These orders leave the price of three courses, in coins that won't pay for all three at once.
+const awkward_change =
+  "mint 21\nproclaim y1 1.5\npay\nrepair\nnext\n" + "mint 7 55\nmelt y1 256\nmelt old 762\n"
+
+test "a build that stops short says to build again" with scenarios {
+  expect last_answer(awkward_change, each("build", "build all"))
+    == "The masons lay 2 courses for 129d, making 2. Type build again to lay more."
+  expect last_answer(awkward_change + "build\n", "build")
+    == "The masons lay 1 course for 65d, making 3."
+}
+
+test "a build that did all it could, or just what was asked, doesn't say so" with scenarios {
+  expect last_answer("melt old 750\n", "build") == "The masons lay 2 courses for 120d, making 2."
+  expect last_answer(awkward_change, "build 2") == "The masons lay 2 courses for 129d, making 2."
+}
