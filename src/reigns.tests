@@ -7,6 +7,7 @@ import ./crown { Order }
 import ./epitaph
 import ./estates { Estate }
 import ./fortune
+import ./helpers { realm_with_courses }
 import ./realm { Realm }
 import ./wording { issue_name, pennies }
 import ./year
@@ -111,6 +112,23 @@ fn check_recall_answer(answer: Str, before: Issue, after: Issue) {
     == Estate.all.any(estate => after.at(:hoard(estate)) > before.at(:hoard(estate)))
 }
 
+// Whether an order left out its amount, and yet would move more coins if it were given once more.
+fn has_stopped_short(after: Realm, order: Order) -> Bool {
+  is_bare = match order {
+    :mint(_, amount) | :remint(_, amount) | :melt(_, amount) => amount is none
+    :pay(amount) | :repair(amount) | :build(amount) => amount is none
+    :melt_all => true
+    :proclaim(_, _) | :recall(_) => false
+  }
+
+  if not is_bare { return false }
+  var repeated = copy after
+  _ = crown.obey(edit repeated, order) catch _ { return false }
+  repeated.coinage.issues != after.coinage.issues
+}
+
+fn says_build_again(answer: Str) -> Bool { answer.replace("\n", " ").contains("build again") }
+
 fn give(edit realm: Realm, order: Order) {
   before = copy realm
   deed = crown.obey(edit realm, order) catch refusal {
@@ -123,7 +141,7 @@ fn give(edit realm: Realm, order: Order) {
   }
 
   answer = court.confirm(deed, realm)
-  expect is_readable(answer)
+  expect is_readable(answer) and says_build_again(answer) == has_stopped_short(realm, order)
   if order is :remint(_, _) { check_remint(before, realm) } else { check_step(before, realm) }
 
   // No order rewrites the past, as the player reads it.
@@ -329,4 +347,43 @@ test "farmers whom the king has ruined pay only what they have, even in a year o
   expect before.fortune() == :plenty and wealth(realm, :farmers) == 0
   expect court.situation(before).contains("the farmers will owe more rent.")
   check_omen(before, realm)
+}
+
+// A realm whose treasury holds two heaps of bad coins, each given as its count and its face. Old
+// pennies, which are spent last, make it up to `halfpence`, or to one more.
+fn realm_with_change(heaps: [(Size, Face)], halfpence: Size) -> Realm {
+  var realm = realm_with_courses(3)
+  for at, (coins, face) in heaps {
+    id = realm.open_issue(1 + 4 * at)
+    realm.coinage.strike(id, coins)
+    realm.coinage.proclaim(id, face)
+    realm.year += 1
+  }
+
+  realm.coinage.melt(0, (realm.coinage.value_at(:treasury) - halfpence) / 2)
+  realm
+}
+
+// Random reigns hardly ever leave the treasury this close to the price of some courses.
+test "whatever change the treasury holds, the king is told just when build has stopped short" {
+  faces: List<Face> = [1, 2, 3, 4]
+  heaps = faces.flat_map(face => [1, 13, 27].map(coins => (Size(coins), face)))
+  amounts: List<Size?> = [none, 1, 2]
+  var short_stops = 0
+  for halfpence in [240, 242, 360, 362] {
+    for first in heaps {
+      for second in heaps {
+        for wanted in amounts {
+          var realm = realm_with_change([first, second], halfpence)
+          deed = crown.obey(edit realm, :build(wanted)) catch _ { continue }
+          answer = court.confirm(deed, realm)
+          is_short = wanted is none and is_obeyed(realm, :build(none))
+          expect is_readable(answer) and says_build_again(answer) == is_short
+          if is_short { short_stops += 1 }
+        }
+      }
+    }
+  }
+
+  expect short_stops > 0
 }
