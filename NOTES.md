@@ -42,7 +42,8 @@
 - Every reign opens with a quiet year, raiders and gales. The seed only shuffles the other twelve years.
 - The cathedral starts with no courses. The choir is finished at 5, the shrine at 15 and the spire at 30, which ends the work.
 - A course costs 20d to the farmers and 40d to the merchants, each at that estate's prices. Each is rounded down to a halfpenny for one course, and then multiplied. An order pays the farmers for all its courses and then the merchants, and both payments are takings.
-- `build` is refused whole if it's for 0 courses, passes the year's three or the spire's 30, or can't pay both estates in full. The farmers give no change, so a treasury that holds just the price may be too little. With no amount it lays as many as it can, and is refused if that's none.
+- `build` is refused whole if it's for 0 courses, passes the year's three or the spire's 30, or can't pay both estates in full. The farmers give no change, so a treasury that holds just the price may be too little. With no amount it lays as many as one order can, and is refused if that's none.
+- When a `build` with no amount, or with `all`, is obeyed and another would be obeyed straight after it, the answer says to build again. No other answer says so.
 - From the year that the choir is finished, each estate whose anger was under 30 when the king typed `next`, before it faded, gives the plate 2% of its purse's proclaimed value after taxes, rounded down to a halfpenny. They pay as they do at home, but dig nothing up.
 - From the year that the shrine is finished, pilgrims pay 100d in the worst of the coins abroad, or all that's there if it's less. Neither prices nor pirates change that sum.
 - Offerings aren't taxes or takings, and anger nobody. The pilgrims' coins count under "Came home". Under the account, each offering that has begun is given as what reached the treasury, at that year's proclaimed values, with the average silver in a coin rounded down to a tenth of a grain.

@@ -140,10 +140,11 @@ pub fn confirm(deed: Deed, realm: Realm) -> Text {
       "The soldiers take {money(halfpence)}, and are owed {money(realm.wages_owed)}."
     :repaired(leaks, halfpence) =>
       "The masons mend {leaks.with_noun("leak")} for {money(halfpence)}, leaving {realm.leaks}."
-    :built(courses, halfpence, finished) => {
+    :built(courses, halfpence, finished, has_stopped_short) => {
       news = if finished is some(part) { " {consecration(part)}" } else { "" }
+      hint = if has_stopped_short { " Type build again to lay more." } else { "" }
       "The masons lay {courses.with_noun("course")} for {money(halfpence)}, making "
-        + "{realm.cathedral.courses}.{news}"
+        + "{realm.cathedral.courses}.{news}{hint}"
     }
     :proclaimed(year, face, grains) =>
       "The heralds cry the {issue_name(year)} penny at {money(face)}. "

@@ -24,7 +24,7 @@ pub type Deed =
   | melted(coins: Size, grains: Size)
   | paid(halfpence: Size)
   | repaired(leaks: Size, halfpence: Size)
-  | built(courses: Size, halfpence: Size, finished: Part?)
+  | built(courses: Size, halfpence: Size, finished: Part?, has_stopped_short: Bool)
   | proclaimed(year: Size, face: Face, grains: Grains)
   | recalled(handed_in: Size, replacements: Size, missing: Size, has_buried: Bool)
 
@@ -434,6 +434,13 @@ fn build(edit realm: Realm, wanted: Size?) -> Deed {
       and realm.cathedral.laid_this_year == work.laid_this_year + ordered
   }
 
+  // A king who asked for all that he could have is told just when another order would lay more.
+  claim if succeeds {
+    result is :built(_, _, _, has_stopped_short)
+      and has_stopped_short
+        == (wanted is none and any more in 1..=3 { obstacle(realm, more) is none })
+  }
+
   courses = wanted else most_courses(realm) else 1
   if obstacle(realm, courses) is some(refusal) { fail refusal }
 
@@ -441,7 +448,9 @@ fn build(edit realm: Realm, wanted: Size?) -> Deed {
   prove courses * realm.stone_cost() == due_for(realm, :merchants, 40, courses)
   paid = pay_builders(edit realm, courses * realm.carting_cost(), courses * realm.stone_cost())
   finished = realm.cathedral.lay(courses)
-  :built(courses, paid, finished)
+
+  // Nobody gives change, so two orders can sometimes pay for more courses than one can.
+  :built(courses, paid, finished, wanted is none and most_courses(realm) is not none)
 }
 
 // Crying a coin down robs its holders at once. Crying it up is paid for later, in prices.

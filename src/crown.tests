@@ -168,7 +168,7 @@ test "each estate's price for one course is rounded down, and what it's paid is 
   var realm = Realm.new(1)
   realm.folk(:farmers).price = 104    // 20.8d becomes 20.5d.
   realm.folk(:merchants).price = 151  // 60.4d becomes 60d.
-  expect obey(edit realm, :build(3)) == :built(3, 2 * (62 + 180), none)
+  expect obey(edit realm, :build(3)) == :built(3, 2 * (62 + 180), none, false)
   expect Estate.all.map(estate => realm.coinage.received(0, :purse(estate))) == [62, 180, 0]
 }
 
@@ -185,7 +185,7 @@ test "a bare build lays a course fewer if the farmers' odd coin would leave the 
   _ = obey(edit realm, :proclaim(0, 3))
   _ = obey(edit realm, :melt(0, 820))  // That leaves 120d, the price of two courses.
   expect obey(edit realm, :build(2)) fails :merchants_short(159, 160)
-  expect obey(edit realm, :build(none)) == :built(1, 123, none)
+  expect obey(edit realm, :build(none)) == :built(1, 123, none, false)
 }
 
 test "the order that reaches or passes a part's last course finishes it" {
@@ -199,13 +199,13 @@ test "the order that reaches or passes a part's last course finishes it" {
     else => none
   }
 
-  expect obey(edit realm, :build(courses)) == :built(courses, 120 * courses, finished)
+  expect obey(edit realm, :build(courses)) == :built(courses, 120 * courses, finished, false)
 }
 
 test "the spire ends the work" {
   var realm = realm_with_courses(28)
   expect obey(edit realm, :build(each(3, 4, 1 << 56))) fails :past_the_spire(2)
-  expect obey(edit realm, :build(none)) == :built(2, 240, :spire)
+  expect obey(edit realm, :build(none)) == :built(2, 240, :spire, false)
   expect obey(edit realm, :build(none)) fails :past_the_spire(0)
   expect obey(edit realm, :build(1)) fails :past_the_spire(0)
 }

@@ -131,7 +131,7 @@ test "the masons lay three courses in every year" {
   _ = crown.obey(edit realm, :build(each(2, 3)))
   expect pass(edit realm) is none
   expect crown.obey(edit realm, :build(4)) fails :too_many_this_year(3)
-  expect crown.obey(edit realm, :build(none)) == :built(3, 360, :choir)
+  expect crown.obey(edit realm, :build(none)) == :built(3, 360, :choir, false)
 }
 
 test "a neglected course falls, but not in a drought or from a finished part" {
