@@ -1,7 +1,7 @@
 # Notes
 
 ## Open questions about the spec
-- Should a king be able to remint after he has paid out some of this year's pennies? The ticket doesn't say. But the year has one issue, so new dies would change the silver in coins that people hold, against rules 1 and 2. For now `remint` is refused once any has left the treasury, in wages, repairs, building or a recall.
+None.
 
 ## Rules that must always hold
 1. Not a grain of silver appears or vanishes. Coins, bullion and exports always add up to the same total.
@@ -53,4 +53,4 @@
 - An amount may have commas only between its thousands, as in 1,200. So `pay 12,5` is a mistake.
 - A sum in pence may end in `.0`, `.00`, `.5` or `.50`, and then in `d`. The pence may be left out only before `.5` or `.50`. Any other fraction is a mistake, even `1.500`. Grains, coins, leaks and courses are whole numbers.
 - The game's answers fit in 80 columns.
-- The end of input ends the game. Nothing is saved.
+- `quit` or the end of input ends the game at once. Nothing is saved or asked.
