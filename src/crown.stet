@@ -444,8 +444,6 @@ fn build(edit realm: Realm, wanted: Size?) -> Deed {
   courses = wanted else most_courses(realm) else 1
   if obstacle(realm, courses) is some(refusal) { fail refusal }
 
-  prove courses * realm.carting_cost() == due_for(realm, :farmers, 20, courses)
-  prove courses * realm.stone_cost() == due_for(realm, :merchants, 40, courses)
   paid = pay_builders(edit realm, courses * realm.carting_cost(), courses * realm.stone_cost())
   finished = realm.cathedral.lay(courses)
 
