@@ -489,3 +489,98 @@ test "a build that did all it could, or just what was asked, doesn't say so" wit
   expect last_answer("melt old 750\n", "build") == "The masons lay 2 courses for 120d, making 2."
   expect last_answer(awkward_change, "build 2") == "The masons lay 2 courses for 129d, making 2."
 }
+
+test "an order for more than there is gets told how much there is" with scenarios {
+  expect answers("mint 24 401\npay 901\nrepair 12\nproclaim old 1\npay\npay\nmelt all\n") == """
+    There's only bullion for 400 pennies.
+    The soldiers are owed only 900d.
+    The roof has only 11 leaks.
+    That issue already passes for 1d.
+    The soldiers take 900d, and are owed 0d.
+      (Treasury 0d, bullion 9,600 grains.)
+    The soldiers are paid up.
+    The treasury has no such coins to melt.
+    """
+}
+
+test "a sound roof needs no masons" with scenarios {
+  expect last_answer("mint 4 1200\nrepair\n", "repair") == "The roof doesn't leak."
+}
+
+test "a king is told what a recall needs: dies, an older issue and coins to call in"
+    with scenarios {
+  expect answers("recall old\nmint 12 0\nrecall y1\n") == """
+    A recall is paid in this year's pennies, so mint first. To cut the dies alone,
+    mint no coins: mint 22 0
+    The dies are cut for 12 grains, but nothing is struck.
+      (Treasury 900d, bullion 9,600 grains.)
+    This year's pennies are what a recall is paid in. Name an older issue.
+    """
+  expect last_answer("mint 12 0\nrecall old\n", "recall old") == "Nobody will admit to having any."
+}
+
+test "a king is told how much bullion it would take to recall a cried-up coin" with scenarios {
+  expect last_answer("mint 18 0\n", "proclaim old 1.5")
+    == "The heralds cry the old penny at 1.5d. It still holds 24 grains."
+  expect last_answer("mint 18 0\nproclaim old 1.5\n", "recall old")
+    == "To replace those coins, the mint needs another 5,100 grains of bullion."
+}
+
+test "? prints just what help does" with scenarios {
+  expect answers("?\n") == commands.help_text and answers("help\n") == commands.help_text
+}
+
+test "the farmers rise if the merchants are no angrier" with scenarios {
+  expect answers("mint 24\npay\nproclaim old 0.5\nnext\n").ends_with("""
+    Farmers      100%    106  near revolt
+    Merchants    100%    106  near revolt
+    Soldiers     100%     73  near revolt
+
+    ===== The reign ends in year 1 =====
+    The farmers come with pitchforks, and pelt you out of the realm with your own
+    pennies.
+    You found 24 grains of silver in a penny, and leave 24.0.
+    """)
+}
+
+test "the merchants send for the king's cousin if they're the angriest" with scenarios {
+  expect answers("mint 6\npay\nrepair\nproclaim old 0.5\nnext\n").ends_with("""
+    Farmers      147%    124  near revolt (prices +18)
+    Merchants    112%    155  near revolt (prices +70)
+    Soldiers     168%     67  angry (prices +35)
+
+    ===== The reign ends in year 1 =====
+    The merchants send for your cousin, whose credit is better. You are not
+    consulted.
+    You found 24 grains of silver in a penny, and leave 17.3.
+    """)
+}
+
+test "a debaser whose last recall angers the people is Coppernose" with scenarios {
+  expect debasers_epitaph("mint 12\nrecall y14").contains(
+    "Osric Coppernose. They give you 23 of 40 for the coin, 12 of 15 for the roof, "
+      + "9 of 15 for the peace and 0 of 30 for the cathedral: 44 in all."
+  )
+}
+
+test "a debaser who neglects only the roof is the Forgiven" with scenarios {
+  years = "melt all\nmint 16\npay\nrepair\nnext\n".repeat(12)
+  expect answers(years + "melt all\nmint 16\npay\nnext\n".repeat(3))
+    .replace("\n", " ")
+    .contains(
+      "Osric the Forgiven. They give you 27 of 40 for the coin, 9 of 15 for the roof, "
+        + "13 of 15 for the peace and 0 of 30 for the cathedral: 49 in all."
+    )
+}
+
+test "a king is told how few courses the cathedral lacks, and when it lacks none" with scenarios {
+  years = "melt all\nmint 18\npay\nrepair\nbuild\nnext\n".repeat(13)
+  last_year = "melt all\nmint 18\npay\nrepair\nbuild 3\nbuild\nbuild\n"
+  expect answers(bad_issue + "next\n" + years + last_year).ends_with("""
+    The cathedral lacks only 2 courses.
+    The masons lay 2 courses for 148d, making 30. The spire is finished, and with
+    it the cathedral.
+      (Treasury 718d, bullion 0 grains.)
+    The cathedral is finished, and there's nothing more to build.
+    """)
+}
