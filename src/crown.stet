@@ -5,6 +5,7 @@ import ./estates { Estate }
 import ./payments
 import ./realm { Realm }
 import ./recall
+import ./treasury { pay_from_treasury, treasury_outlay }
 
 // An order names an issue by its year. An amount that's left out means as much as possible.
 pub type Order =
@@ -256,28 +257,6 @@ fn melt_all(edit realm: Realm) -> Deed {
   :melted(held.sum(), grains)
 }
 
-// The king knows what's in every coin, and he too spends the poorest first. Returns what he paid,
-// which can be a little more than was due.
-fn spend(edit realm: Realm, to: Estate, due: Size) -> Size {
-  claim identical(realm, Realm { ..old realm, coinage: realm.coinage })
-  claim result
-    == payments.value_gained((old realm).coinage.issues, realm.coinage.issues, :purse(to))
-  claim min(due, (old realm).coinage.value_at(:treasury)) <= result < due + 4
-  claim if kings_outlay(old realm, due) returns foretold { result == foretold }
-  claim realm.coinage.value_at(:treasury) == (old realm).coinage.value_at(:treasury) - result
-  claim coinage.only_moved((old realm).coinage.issues, realm.coinage.issues, :treasury, :purse(to))
-
-  before = realm.coinage.value_at(:purse(to))
-  known = payments.true_beliefs(realm.coinage)
-  _ = payments.pay(edit realm.coinage, known, :treasury, :purse(to), due, :trade)
-  realm.coinage.value_at(:purse(to)) - before
-}
-
-// What `spend` would pay for this debt.
-fn kings_outlay(realm: Realm, due: Size) -> Size {
-  payments.outlay(realm.coinage.issues, payments.true_beliefs(realm.coinage), :treasury, due)
-}
-
 fn pay_wages(edit realm: Realm, wanted: Size?) -> Deed {
   spec most = min((old realm).wages_owed, (old realm).coinage.value_at(:treasury))
   claim succeeds == ((old realm).wages_owed > 0 and (wanted else 1) <= most)
@@ -296,7 +275,7 @@ fn pay_wages(edit realm: Realm, wanted: Size?) -> Deed {
   if owed == 0 or due > owed { fail Refusal.more_than_owed(owed) }
   if due > funds { fail Refusal.cannot_afford(due) }
 
-  paid = spend(edit realm, :soldiers, due)
+  paid = pay_from_treasury(edit realm, :soldiers, due)
   realm.wages_owed = max(owed - paid, 0)
   :paid(paid)
 }
@@ -323,7 +302,7 @@ fn repair(edit realm: Realm, wanted: Size?) -> Deed {
   if leaks * each_leak > funds { fail Refusal.cannot_afford(leaks * each_leak) }
 
   realm.leaks -= leaks
-  :repaired(leaks, spend(edit realm, :merchants, leaks * each_leak))
+  :repaired(leaks, pay_from_treasury(edit realm, :merchants, leaks * each_leak))
 }
 
 // What an estate is due for some courses, in halfpence, if one cost `pence` at the coronation.
@@ -345,11 +324,11 @@ spec fn has_paid_for_courses(before: Realm, after: Realm) -> Bool {
 }
 
 // Why this many courses can't be laid now, or none if they can.
-fn obstacle(realm: Realm, courses: Size) -> Refusal? {
+fn build_obstacle(realm: Realm, courses: Size) -> Refusal? {
   spec work = realm.cathedral
   claim (result is none)
     == (1 <= courses <= min(3 - work.laid_this_year, 30 - work.courses)
-      and kings_outlay(realm, due_for(realm, :farmers, 20, courses))
+      and treasury_outlay(realm, due_for(realm, :farmers, 20, courses))
           + due_for(realm, :merchants, 40, courses)
         <= realm.coinage.value_at(:treasury))
 
@@ -365,7 +344,7 @@ fn obstacle(realm: Realm, courses: Size) -> Refusal? {
   funds = realm.coinage.value_at(:treasury)
 
   // The farmers are paid first and give no change, which can leave too little for the merchants.
-  left = funds - kings_outlay(realm, carting)
+  left = funds - treasury_outlay(realm, carting)
   if left >= stone { return none }
   if carting + stone > funds {
     :cannot_afford(carting + stone)
@@ -376,13 +355,13 @@ fn obstacle(realm: Realm, courses: Size) -> Refusal? {
 
 // The most courses that can be laid now, or none if not even one can.
 fn most_courses(realm: Realm) -> Size? {
-  claim if result is some(most) { obstacle(realm, most) is none }
+  claim if result is some(most) { build_obstacle(realm, most) is none }
   claim every more in 1..=3 {
-    if more > (result else 0) { obstacle(realm, more) is not none }
+    if more > (result else 0) { build_obstacle(realm, more) is not none }
   }
 
   for courses in reverse 1..=realm.cathedral.allowance() {
-    if obstacle(realm, courses) is none { return courses }
+    if build_obstacle(realm, courses) is none { return courses }
   }
 
   none
@@ -394,16 +373,16 @@ fn pay_builders(edit realm: Realm, carting: Size, stone: Size) -> Size {
 
   // Both are paid in full, so long as the farmers leave enough for the stone.
   spec was = (old realm).coinage
-  claim if kings_outlay(old realm, carting) returns first {
+  claim if treasury_outlay(old realm, carting) returns first {
     if 0 < stone <= was.value_at(:treasury) - first {
       has_paid(old realm, realm, :farmers, carting)
         and has_paid(old realm, realm, :merchants, stone)
     }
   }
 
-  to_farmers = spend(edit realm, :farmers, carting)
+  to_farmers = pay_from_treasury(edit realm, :farmers, carting)
   spec carted = realm.coinage.issues
-  to_merchants = spend(edit realm, :merchants, stone)
+  to_merchants = pay_from_treasury(edit realm, :merchants, stone)
   proof payments.others_gain_nothing(
     was.issues,
     carted,
@@ -428,7 +407,7 @@ fn build(edit realm: Realm, wanted: Size?) -> Deed {
   // The masons lay what was ordered, or else the most that nothing stands in the way of.
   spec work = (old realm).cathedral
   spec ordered = wanted else most_courses(old realm) else 0
-  claim succeeds == (obstacle(old realm, ordered) is none)
+  claim succeeds == (build_obstacle(old realm, ordered) is none)
   claim if succeeds {
     realm.cathedral.courses == work.courses + ordered
       and realm.cathedral.laid_this_year == work.laid_this_year + ordered
@@ -438,11 +417,11 @@ fn build(edit realm: Realm, wanted: Size?) -> Deed {
   claim if succeeds {
     result is :built(_, _, _, has_stopped_short)
       and has_stopped_short
-        == (wanted is none and any more in 1..=3 { obstacle(realm, more) is none })
+        == (wanted is none and any more in 1..=3 { build_obstacle(realm, more) is none })
   }
 
   courses = wanted else most_courses(realm) else 1
-  if obstacle(realm, courses) is some(refusal) { fail refusal }
+  if build_obstacle(realm, courses) is some(refusal) { fail refusal }
 
   paid = pay_builders(edit realm, courses * realm.carting_cost(), courses * realm.stone_cost())
   finished = realm.cathedral.lay(courses)

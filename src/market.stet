@@ -16,7 +16,13 @@ table Trade | buyer: Estate | seller: Estate | pence: Size | percent: Size | res
 }
 
 // Has an estate pay out of its purse, digging up only as much as it must. Returns what's unpaid.
-fn spend(edit realm: Realm, payer: Estate, to: Place, due: Size, purpose: Purpose) -> Size {
+fn pay_from_purse(
+  edit realm: Realm,
+  payer: Estate,
+  to: Place,
+  due: Size,
+  purpose: Purpose,
+) -> Size {
   require to != :purse(payer) and to != :hoard(payer)
   claim identical(realm, Realm { ..old realm, coinage: realm.coinage })
 
@@ -60,7 +66,8 @@ pub fn trade(edit realm: Realm) {
   for purchase in Trade.all {
     need = opinion.cost(purchase.pence, realm.folk(purchase.seller).price)
     spare = realm.coinage.value_at(:purse(purchase.buyer)) * purchase.percent / 100
-    unpaid = spend(edit realm, purchase.buyer, :purse(purchase.seller), max(need, spare), :trade)
+    unpaid =
+      pay_from_purse(edit realm, purchase.buyer, :purse(purchase.seller), max(need, spare), :trade)
     realm.provoke(purchase.buyer, :want, 25 * unpaid / need)
   }
 }
@@ -92,7 +99,7 @@ pub fn trade_abroad(edit realm: Realm) {
   grains = budget * full_weight * 100 / (penny * merchants.price)
   payments.pay_by_weight(edit realm.coinage, merchants.beliefs, :purse(:merchants), grains)
   at_fair = realm.coinage.value_at(:purse(:merchants)) * fair_percent / 100
-  _ = spend(edit realm, :merchants, :abroad, at_fair, :trade)
+  _ = pay_from_purse(edit realm, :merchants, :abroad, at_fair, :trade)
 }
 
 // Whether an estate's beliefs about the first `count` issues have come nearer the truth wherever it
@@ -175,7 +182,7 @@ pub fn collect_taxes(edit realm: Realm) {
   claim never uses coinage.Coinage.move except [payments.pay]
 
   for estate in Estate.all {
-    _ = spend(edit realm, estate, :treasury, tax_due(realm, estate), :tax)
+    _ = pay_from_purse(edit realm, estate, :treasury, tax_due(realm, estate), :tax)
   }
 }
 
