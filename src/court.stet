@@ -2,10 +2,11 @@
 import unicode
 import ./account
 import ./cathedral { Part, yearly_courses }
-import ./coinage { Issue, penny }
-import ./crown { Deed, Refusal }
+import ./coinage { Grains, Issue, penny }
+import ./crown { Refusal }
 import ./estates { Estate }
 import ./fortune
+import ./orders/deed { Deed }
 import ./realm { Realm }
 import ./wording { issue_name, money, paragraph, pennies, tenths, wrap }
 import ./year { anger_rule, fatal_leaks, reign_years }
@@ -173,23 +174,21 @@ pub fn confirm(deed: Deed, realm: Realm) -> Text {
   "{paragraph(done)}\n{left}{reaction}"
 }
 
+fn dies_are_cut(grains: Grains) -> Text {
+  "This year's dies are already cut for {grains.with_noun("grain")}."
+}
+
 pub fn refuse(refusal: Refusal) -> Text {
   paragraph(match refusal {
     :no_such_issue => "No such issue was ever struck."
-    :dies_already_cut(grains, can_remint) => {
-      hint = if can_remint {
-        " To melt this year's pennies and start afresh, type remint in place of mint."
-      } else {
-        ""
-      }
-
-      "This year's dies are already cut for {grains.with_noun("grain")}.{hint}"
-    }
-    :too_little_bullion(enough_for) => "There's only bullion for {pennies(enough_for)}."
-    :no_dies_to_recut => "No dies have been cut this year, so there's nothing to remint."
-    :already_spent(coins) => "It's too late to recut the dies. You've paid out {pennies(coins)} of "
-      + "this year's issue, and a coin keeps the silver that it was struck with."
-    :too_little_silver(enough_for) =>
+    :mint(:dies_already_cut(grains, false)) | :remint(:same_silver(grains)) => dies_are_cut(grains)
+    :mint(:dies_already_cut(grains, true)) => "{dies_are_cut(grains)} To melt this year's pennies "
+      + "and start afresh, type remint in place of mint."
+    :mint(:too_little_bullion(enough_for)) => "There's only bullion for {pennies(enough_for)}."
+    :remint(:no_dies_to_recut) => "No dies have been cut this year, so there's nothing to remint."
+    :remint(:already_spent(coins)) => "It's too late to recut the dies. You've paid out "
+      + "{pennies(coins)} of this year's issue, and a coin keeps the silver that it was struck with."
+    :remint(:too_little_once_melted(enough_for)) =>
       "Even with this year's issue melted, there's silver for only {pennies(enough_for)}."
     :too_few_coins(0) => "The treasury has no such coins to melt."
     :too_few_coins(held) => "The treasury has only {pennies(held)} of that issue."

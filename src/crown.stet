@@ -1,7 +1,9 @@
 // The orders that the king can give, and what comes of each.
-import ./cathedral { Part }
 import ./coinage { Face, Grains }
 import ./estates { Estate }
+import ./orders/deed { Deed }
+import ./orders/mint { mint }
+import ./orders/remint { remint, spares_issues_in_use }
 import ./payments
 import ./realm { Realm }
 import ./recall
@@ -19,23 +21,10 @@ pub type Order =
   | proclaim(year: Size, face: Face)
   | recall(year: Size)
 
-pub type Deed =
-  | minted(coins: Size, grains: Grains)
-  | reminted(melted: Size, struck: Size, grains: Grains)
-  | melted(coins: Size, grains: Size)
-  | paid(halfpence: Size)
-  | repaired(leaks: Size, halfpence: Size)
-  | built(courses: Size, halfpence: Size, finished: Part?, has_stopped_short: Bool)
-  | proclaimed(year: Size, face: Face, grains: Grains)
-  | recalled(handed_in: Size, replacements: Size, missing: Size, has_buried: Bool)
-
 pub type Refusal =
+  | mint(mint.Refusal)
+  | remint(remint.Refusal)
   | no_such_issue
-  | dies_already_cut(grains: Grains, can_remint: Bool)
-  | too_little_bullion(enough_for: Size)
-  | no_dies_to_recut
-  | already_spent(coins: Size)
-  | too_little_silver(enough_for: Size)
   | too_few_coins(held: Size)
   | cannot_afford(halfpence: Size)
   | more_than_owed(halfpence: Size)
@@ -101,8 +90,10 @@ pub fn obey(edit realm: Realm, order: Order) -> Deed {
   claim before payments.pay(_, beliefs, from, _, _, _) { (old realm).is_believed_at(from, beliefs) }
 
   match order {
-    :mint(grains, coins) => mint(edit realm, grains, coins)
-    :remint(grains, coins) => remint(edit realm, grains, coins)
+    :mint(grains, coins) => mint(edit realm, grains, coins) catch why { fail Refusal.mint(why) }
+    :remint(grains, coins) => remint(edit realm, grains, coins) catch why {
+      fail Refusal.remint(why)
+    }
     :melt(year, coins) => melt(edit realm, year, coins)
     :melt_all => melt_all(edit realm)
     :pay(halfpence) => pay_wages(edit realm, halfpence)
@@ -111,107 +102,6 @@ pub fn obey(edit realm: Realm, order: Order) -> Deed {
     :proclaim(year, face) => proclaim(edit realm, year, face)
     :recall(year) => order_recall(edit realm, year)
   }
-}
-
-// The year's first order to mint cuts its dies, and later ones have to fit them.
-fn mint(edit realm: Realm, grains: Grains, wanted: Size?) -> Deed {
-  claim realm.is_no_more_deceived_than(old realm)
-  spec was = (old realm).coinage
-  spec fits_dies =
-    (old realm).issue_of((old realm).year) is not some(id) or was.issues[id].grains == grains
-  claim succeeds == (fits_dies and (wanted else 0) * grains <= was.bullion)
-
-  // This year's pennies hold the silver that was ordered.
-  claim if succeeds {
-    realm.coinage.bullion == was.bullion - (wanted else was.bullion / grains) * grains
-      and any issue in realm.coinage.issues { issue.year == realm.year and issue.grains == grains }
-  }
-
-  existing = realm.issue_of(realm.year)
-  if existing is some(id) and realm.coinage.issues[id].grains != grains {
-    can_remint = remint_obstacle(realm, id, grains, wanted) is none
-    fail Refusal.dies_already_cut(realm.coinage.issues[id].grains, can_remint)
-  }
-
-  enough_for = realm.coinage.bullion / grains
-  coins = wanted else enough_for
-  if coins > enough_for { fail Refusal.too_little_bullion(enough_for) }
-
-  id = existing else realm.open_issue(grains)
-  realm.coinage.strike(id, coins)
-  :minted(coins, grains)
-}
-
-// How many pennies the bullion would make, with the treasury's coins of one issue melted into it.
-fn most_reminted(realm: Realm, id: Size, grains: Grains) -> Size {
-  issue = realm.coinage.issues[id]
-  (realm.coinage.bullion + issue.at(:treasury) * issue.grains) / grains
-}
-
-// Why this year's issue, `id`, can't be reminted as ordered, or none if it can.
-fn remint_obstacle(realm: Realm, id: Size, grains: Grains, wanted: Size?) -> Refusal? {
-  issue = realm.coinage.issues[id]
-  if issue.grains == grains { return :dies_already_cut(grains, can_remint: false) }
-
-  // An issue has one weight, so new dies would change the silver in any coin that isn't melted.
-  if issue.outside_treasury() > 0 { return :already_spent(issue.outside_treasury()) }
-
-  enough_for = most_reminted(realm, id, grains)
-  if wanted is some(coins) and coins > enough_for { return :too_little_silver(enough_for) }
-  none
-}
-
-// Whether every issue that's of another year, or has a coin outside the treasury, is just as it
-// was, and so is what people believe of it.
-spec fn spares_issues_in_use(before: Realm, after: Realm) -> Bool {
-  after.coinage.issues.size == before.coinage.issues.size
-    and every id, issue in before.coinage.issues {
-      if issue.year != before.year or issue.within(:anywhere) > issue.at(:treasury) {
-        after.coinage.issues[id] == issue and every estate: Estate {
-          after.people[Int(estate)].beliefs.get(id) == before.people[Int(estate)].beliefs.get(id)
-        }
-      }
-    }
-}
-
-// Melts this year's pennies, and strikes them again with other silver.
-fn remint(edit realm: Realm, grains: Grains, wanted: Size?) -> Deed {
-  claim spares_issues_in_use(old realm, realm)
-  spec was = (old realm).coinage
-  claim succeeds
-    == ((old realm).issue_of((old realm).year) is some(id)
-      and was.issues[id].grains != grains
-      and was.issues[id].within(:anywhere) == was.issues[id].at(:treasury)
-      and (wanted else 0) * grains
-        <= was.bullion + was.issues[id].at(:treasury) * was.issues[id].grains)
-
-  // All the old pennies go into the pot, and the new ones are as ordered, with the same name and
-  // value.
-  claim if succeeds and (old realm).issue_of((old realm).year) is some(id) {
-    melted = was.issues[id].at(:treasury)
-    silver = was.bullion + melted * was.issues[id].grains
-    new = realm.coinage.issues[id]
-    new.year == was.issues[id].year
-      and new.face == was.issues[id].face
-      and new.grains == grains
-      and new.at(:treasury) == (wanted else silver / grains)
-      and realm.coinage.bullion == silver - new.at(:treasury) * grains
-      and result == :reminted(melted, new.at(:treasury), grains)
-  }
-
-  claim every estate: Estate {
-    realm.people[Int(estate)].anger == (old realm).people[Int(estate)].anger
-  }
-
-  id = realm.issue_of(realm.year) else fail Refusal.no_dies_to_recut
-  if remint_obstacle(realm, id, grains, wanted) is some(refusal) { fail refusal }
-
-  melted = realm.coinage.issues[id].at(:treasury)
-  coins = wanted else most_reminted(realm, id, grains)
-  realm.coinage.melt(id, melted)
-  realm.reopen_issue(id, grains)
-  realm.coinage.strike(id, coins)
-  :reminted(melted, coins, grains)
 }
 
 fn melt(edit realm: Realm, year: Size, wanted: Size?) -> Deed {

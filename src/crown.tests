@@ -1,23 +1,8 @@
 import ./helpers { realm_with_courses }
+import ./cathedral
 
-test "melting the treasury and minting it thinner makes more pennies" {
+test "the king can't melt coins that he doesn't have" {
   var realm = Realm.new(1)
-  expect obey(edit realm, :melt_all) == :melted(900, 21_600)
-  expect obey(edit realm, :mint(18, none)) == :minted(1733, 18)
-  expect realm.coinage.bullion == 6 and realm.coinage.value_at(:treasury) == 2 * 1733
-}
-
-test "a year has one standard, however often the king mints" {
-  var realm = Realm.new(1)
-  expect obey(edit realm, :mint(20, 100)) == :minted(100, 20)
-  expect obey(edit realm, :mint(19, 100)) fails :dies_already_cut(20, true)
-  expect obey(edit realm, :mint(20, 50)) == :minted(50, 20)
-  expect realm.coinage.issues.size == 2 and realm.coinage.issues[1].at(:treasury) == 150
-}
-
-test "the mint can't use silver that it doesn't have" {
-  var realm = Realm.new(1)
-  expect obey(edit realm, :mint(24, 401)) fails :too_little_bullion(400)
   expect obey(edit realm, :melt(0, 901)) fails :too_few_coins(900)
   expect obey(edit realm, :melt(1, none)) fails :no_such_issue
   expect obey(edit realm, :melt(0, none)) == :melted(900, 21_600)
@@ -192,7 +177,7 @@ test "the order that reaches or passes a part's last course finishes it" {
   standing = each(0..=27)
   courses = each(1..=3)
   var realm = realm_with_courses(standing)
-  finished: Part? = match (standing, standing + courses) {
+  finished: cathedral.Part? = match (standing, standing + courses) {
     (0..=4, 5..=7) => :choir
     (0..=14, 15..=17) => :shrine
     (_, 30) => :spire
