@@ -180,7 +180,8 @@ fn dies_are_cut(grains: Grains) -> Text {
 
 pub fn refuse(refusal: Refusal) -> Text {
   paragraph(match refusal {
-    :no_such_issue => "No such issue was ever struck."
+    :melt(:no_such_issue) | :proclaim(:no_such_issue) | :no_such_issue =>
+      "No such issue was ever struck."
     :mint(:dies_already_cut(grains, false)) | :remint(:same_silver(grains)) => dies_are_cut(grains)
     :mint(:dies_already_cut(grains, true)) => "{dies_are_cut(grains)} To melt this year's pennies "
       + "and start afresh, type remint in place of mint."
@@ -190,22 +191,22 @@ pub fn refuse(refusal: Refusal) -> Text {
       + "{pennies(coins)} of this year's issue, and a coin keeps the silver that it was struck with."
     :remint(:too_little_once_melted(enough_for)) =>
       "Even with this year's issue melted, there's silver for only {pennies(enough_for)}."
-    :too_few_coins(0) => "The treasury has no such coins to melt."
-    :too_few_coins(held) => "The treasury has only {pennies(held)} of that issue."
-    :cannot_afford(halfpence) =>
-      "That takes {money(halfpence)}, which is more than the treasury holds."
-    :more_than_owed(0) => "The soldiers are paid up."
-    :more_than_owed(halfpence) => "The soldiers are owed only {money(halfpence)}."
-    :already_proclaimed => "The heralds are hoarse. There's one proclamation a year."
-    :same_face(face) => "That issue already passes for {money(face)}."
+    :melt(:too_few_coins(0)) => "The treasury has no such coins to melt."
+    :melt(:too_few_coins(held)) => "The treasury has only {pennies(held)} of that issue."
+    :pay(:more_than_owed(0)) => "The soldiers are paid up."
+    :pay(:more_than_owed(halfpence)) => "The soldiers are owed only {money(halfpence)}."
+    :repair(:too_few_leaks(0)) => "The roof doesn't leak."
+    :repair(:too_few_leaks(leaks)) => "The roof has only {leaks.with_noun("leak")}."
+    :pay(:cannot_afford(due)) | :repair(:cannot_afford(due)) | :cannot_afford(due) =>
+      "That takes {money(due)}, which is more than the treasury holds."
+    :proclaim(:already_proclaimed) => "The heralds are hoarse. There's one proclamation a year."
+    :proclaim(:same_face(face)) => "That issue already passes for {money(face)}."
     :no_dies => "A recall is paid in this year's pennies, so mint first. To cut the dies alone, "
       + "mint no coins: mint 22 0"
     :recalls_itself => "This year's pennies are what a recall is paid in. Name an older issue."
     :nothing_to_recall => "Nobody will admit to having any."
     :cannot_replace(grains) =>
       "To replace those coins, the mint needs another {grains.with_noun("grain")} of bullion."
-    :too_few_leaks(0) => "The roof doesn't leak."
-    :too_few_leaks(leaks) => "The roof has only {leaks.with_noun("leak")}."
     :no_courses => "An order to build is for at least one course."
     :past_the_spire(0) => "The cathedral is finished, and there's nothing more to build."
     :past_the_spire(unbuilt) => "The cathedral lacks only {unbuilt.with_noun("course")}."

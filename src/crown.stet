@@ -2,8 +2,12 @@
 import ./coinage { Face, Grains }
 import ./estates { Estate }
 import ./orders/deed { Deed }
+import ./orders/melt { melt, melt_all }
 import ./orders/mint { mint }
+import ./orders/pay { pay_wages }
+import ./orders/proclaim { proclaim }
 import ./orders/remint { remint, spares_issues_in_use }
+import ./orders/repair { repair }
 import ./payments
 import ./realm { Realm }
 import ./recall
@@ -24,17 +28,16 @@ pub type Order =
 pub type Refusal =
   | mint(mint.Refusal)
   | remint(remint.Refusal)
+  | melt(melt.Refusal)
+  | pay(pay.Refusal)
+  | repair(repair.Refusal)
+  | proclaim(proclaim.Refusal)
   | no_such_issue
-  | too_few_coins(held: Size)
   | cannot_afford(halfpence: Size)
-  | more_than_owed(halfpence: Size)
-  | too_few_leaks(leaks: Size)
   | no_courses
   | past_the_spire(unbuilt: Size)
   | too_many_this_year(allowance: Size)
   | merchants_short(left: Size, due: Size)
-  | already_proclaimed
-  | same_face(face: Face)
   | no_dies
   | recalls_itself
   | nothing_to_recall
@@ -94,105 +97,16 @@ pub fn obey(edit realm: Realm, order: Order) -> Deed {
     :remint(grains, coins) => remint(edit realm, grains, coins) catch why {
       fail Refusal.remint(why)
     }
-    :melt(year, coins) => melt(edit realm, year, coins)
-    :melt_all => melt_all(edit realm)
-    :pay(halfpence) => pay_wages(edit realm, halfpence)
-    :repair(leaks) => repair(edit realm, leaks)
+    :melt(year, coins) => melt(edit realm, year, coins) catch why { fail Refusal.melt(why) }
+    :melt_all => melt_all(edit realm) catch why { fail Refusal.melt(why) }
+    :pay(halfpence) => pay_wages(edit realm, halfpence) catch why { fail Refusal.pay(why) }
+    :repair(leaks) => repair(edit realm, leaks) catch why { fail Refusal.repair(why) }
     :build(courses) => build(edit realm, courses)
-    :proclaim(year, face) => proclaim(edit realm, year, face)
+    :proclaim(year, face) => proclaim(edit realm, year, face) catch why {
+      fail Refusal.proclaim(why)
+    }
     :recall(year) => order_recall(edit realm, year)
   }
-}
-
-fn melt(edit realm: Realm, year: Size, wanted: Size?) -> Deed {
-  spec was = (old realm).coinage
-  claim succeeds
-    == ((old realm).issue_of(year) is some(id)
-      and max(wanted else 1, 1) <= was.issues[id].at(:treasury))
-
-  // Just the coins that were ordered go into the pot.
-  claim if succeeds and (old realm).issue_of(year) is some(id) {
-    held = was.issues[id].at(:treasury)
-    realm.coinage.issues[id].at(:treasury) == held - (wanted else held)
-      and realm.coinage.bullion == was.bullion + (wanted else held) * was.issues[id].grains
-  }
-
-  id = realm.issue_of(year) else fail Refusal.no_such_issue
-  held = realm.coinage.issues[id].at(:treasury)
-  coins = wanted else held
-  if coins > held or held == 0 { fail Refusal.too_few_coins(held) }
-
-  realm.coinage.melt(id, coins)
-  :melted(coins, coins * realm.coinage.issues[id].grains)
-}
-
-fn melt_all(edit realm: Realm) -> Deed {
-  claim realm.is_no_more_deceived_than(old realm)
-  claim succeeds == any issue in (old realm).coinage.issues { issue.at(:treasury) > 0 }
-  claim every issue in realm.coinage.issues { issue.at(:treasury) == 0 }
-
-  held = realm.coinage.issues.map(issue => issue.at(:treasury))
-  if held.sum() == 0 { fail Refusal.too_few_coins(0) }
-
-  grains = realm.coinage.silver_at(:treasury)
-  for id, coins in held {
-    invariant realm.coinage.issues.size == held.size
-      and every other, issue in realm.coinage.issues {
-        issue.at(:treasury) == if other < id { 0 } else { held[other] }
-      }
-
-    realm.coinage.melt(id, coins)
-  }
-
-  :melted(held.sum(), grains)
-}
-
-fn pay_wages(edit realm: Realm, wanted: Size?) -> Deed {
-  spec most = min((old realm).wages_owed, (old realm).coinage.value_at(:treasury))
-  claim succeeds == ((old realm).wages_owed > 0 and (wanted else 1) <= most)
-
-  // The soldiers get what was ordered, to within a coin, and the debt falls by just that.
-  claim if succeeds {
-    paid =
-      payments.value_gained((old realm).coinage.issues, realm.coinage.issues, :purse(:soldiers))
-    (wanted else most) <= paid < (wanted else most) + 4
-      and realm.wages_owed == max((old realm).wages_owed - paid, 0)
-  }
-
-  owed = realm.wages_owed
-  funds = realm.coinage.value_at(:treasury)
-  due = wanted else if funds == 0 { owed } else { min(owed, funds) }
-  if owed == 0 or due > owed { fail Refusal.more_than_owed(owed) }
-  if due > funds { fail Refusal.cannot_afford(due) }
-
-  paid = pay_from_treasury(edit realm, :soldiers, due)
-  realm.wages_owed = max(owed - paid, 0)
-  :paid(paid)
-}
-
-fn repair(edit realm: Realm, wanted: Size?) -> Deed {
-  spec price = (old realm).repair_cost()
-  claim succeeds
-    == ((wanted else 1) <= (old realm).leaks
-      and (wanted else 1) * price <= (old realm).coinage.value_at(:treasury))
-
-  // The masons mend as many leaks as were ordered, or else as many as they can be paid for.
-  spec most = min((old realm).leaks, (old realm).coinage.value_at(:treasury) / price)
-  claim if succeeds { realm.leaks == (old realm).leaks - (wanted else most) }
-
-  // The merchants are paid for every leak that's mended, to within a coin.
-  claim ((old realm).leaks - realm.leaks) * price
-    <= payments.value_gained((old realm).coinage.issues, realm.coinage.issues, :purse(:merchants))
-    < ((old realm).leaks - realm.leaks) * price + 4
-
-  each_leak = realm.repair_cost()
-  funds = realm.coinage.value_at(:treasury)
-  leaks = wanted else max(min(realm.leaks, funds / each_leak), 1)
-  if leaks > realm.leaks { fail Refusal.too_few_leaks(realm.leaks) }
-  if leaks * each_leak > funds { fail Refusal.cannot_afford(leaks * each_leak) }
-
-  realm.leaks -= leaks
-  :repaired(leaks, pay_from_treasury(edit realm, :merchants, leaks * each_leak))
 }
 
 // What an estate is due for some courses, in halfpence, if one cost `pence` at the coronation.
@@ -318,25 +232,6 @@ fn build(edit realm: Realm, wanted: Size?) -> Deed {
 
   // Nobody gives change, so two orders can sometimes pay for more courses than one can.
   :built(courses, paid, finished, wanted is none and most_courses(realm) is not none)
-}
-
-// Crying a coin down robs its holders at once. Crying it up is paid for later, in prices.
-fn proclaim(edit realm: Realm, year: Size, face: Face) -> Deed {
-  claim realm.is_no_more_deceived_than(old realm)
-
-  id = realm.issue_of(year) else fail Refusal.no_such_issue
-  issue = realm.coinage.issues[id]
-  if face == issue.face { fail Refusal.same_face(face) }
-  if realm.has_proclaimed { fail Refusal.already_proclaimed }
-
-  for estate in Estate.all {
-    held = issue.at(:purse(estate)) + issue.at(:hoard(estate))
-    realm.resent(estate, :proclamation, held * max(issue.face - face, 0), fury: 250)
-  }
-
-  realm.coinage.proclaim(id, face)
-  realm.has_proclaimed = true
-  :proclaimed(year, face, issue.grains)
 }
 
 // Whether an estate has handed in what its own beliefs tell it to, and has had the proclaimed value

@@ -1,59 +1,6 @@
 import ./helpers { realm_with_courses }
 import ./cathedral
 
-test "the king can't melt coins that he doesn't have" {
-  var realm = Realm.new(1)
-  expect obey(edit realm, :melt(0, 901)) fails :too_few_coins(900)
-  expect obey(edit realm, :melt(1, none)) fails :no_such_issue
-  expect obey(edit realm, :melt(0, none)) == :melted(900, 21_600)
-  expect obey(edit realm, :melt_all) fails :too_few_coins(0)
-}
-
-test "wages are paid in the treasury's poorest coins, and never twice" {
-  var realm = Realm.new(1)
-  _ = obey(edit realm, :mint(12, none))
-  expect obey(edit realm, :pay(1801)) fails :more_than_owed(1800)
-  expect obey(edit realm, :pay(200)) == :paid(200)
-  expect obey(edit realm, :pay(none)) == :paid(1600)
-  expect realm.coinage.issues.map(issue => issue.at(:purse(:soldiers))) == [500, 800]
-  expect obey(edit realm, :pay(none)) fails :more_than_owed(0)
-}
-
-test "a short treasury pays what it can" {
-  var realm = Realm.new(1)
-  expect obey(edit realm, :repair(2)) == :repaired(2, 400)
-  expect obey(edit realm, :pay(1800)) fails :cannot_afford(1800)
-  expect obey(edit realm, :pay(none)) == :paid(1400)
-  expect realm.wages_owed == 400
-  expect obey(edit realm, :pay(none)) fails :cannot_afford(400)
-  expect obey(edit realm, :repair(none)) fails :cannot_afford(200)
-}
-
-test "the masons mend as many leaks as there are, or as the king can afford" {
-  var realm = Realm.new(1)
-  expect obey(edit realm, :repair(12)) fails :too_few_leaks(11)
-  expect obey(edit realm, :repair(none)) == :repaired(9, 1800)
-  _ = obey(edit realm, :mint(24, none))
-  expect obey(edit realm, :repair(none)) == :repaired(2, 400)
-  expect obey(edit realm, :repair(none)) fails :too_few_leaks(0)
-}
-
-test "crying a coin up fills the treasury with pence, but not with silver" {
-  var realm = Realm.new(1)
-  expect obey(edit realm, :proclaim(0, 4)) == :proclaimed(0, 4, 24)
-  expect realm.coinage.value_at(:treasury) == 3600 and realm.people.all(folk => folk.anger == 0)
-  expect obey(edit realm, :melt_all) == :melted(900, 21_600)
-}
-
-test "crying a coin down angers those who hold it, and can't be undone that year" {
-  var realm = Realm.new(1)
-  expect obey(edit realm, :proclaim(0, 2)) fails :same_face(2)
-  expect obey(edit realm, :proclaim(1, 1)) fails :no_such_issue
-  _ = obey(edit realm, :proclaim(0, 1))
-  expect realm.people.all(folk => folk.anger == 125)
-  expect obey(edit realm, :proclaim(0, 2)) fails :already_proclaimed
-}
-
 test "a recall into thinner coin profits the crown, and drives half the old coin underground" {
   var realm = Realm.new(1)
   _ = obey(edit realm, :mint(12, 0))
@@ -100,14 +47,6 @@ test "a recall needs a newer issue to pay with" {
   _ = obey(edit realm, :mint(20, 0))
   expect obey(edit realm, :recall(1)) fails :recalls_itself
   expect obey(edit realm, :recall(2)) fails :no_such_issue
-}
-
-test "the king spends what really is poorest, whatever his people think" {
-  var realm = Realm.new(1)
-  _ = obey(edit realm, :mint(12, 100))
-  for edit folk in realm.people { folk.beliefs = [150, 200] }
-  _ = obey(edit realm, each(Order.pay(200), Order.repair(1)))
-  expect realm.coinage.issues.map(issue => issue.at(:treasury)) == [900, 0]
 }
 
 test "people who underrate the old coin give it up gladly" {

@@ -104,10 +104,10 @@ test "the angriest estate rises first" {
 test "the heralds ride out once in every year" {
   var realm = realm_where_every_year_is(:calm)
   _ = crown.obey(edit realm, :proclaim(0, 3))
-  expect crown.obey(edit realm, :proclaim(0, 4)) fails :already_proclaimed
+  expect crown.obey(edit realm, :proclaim(0, 4)) fails :proclaim(:already_proclaimed)
   expect pass(edit realm) is none
   expect crown.obey(edit realm, :proclaim(0, 4)) == :proclaimed(0, 4, 24)
-  expect crown.obey(edit realm, :proclaim(0, 3)) fails :already_proclaimed
+  expect crown.obey(edit realm, :proclaim(0, 3)) fails :proclaim(:already_proclaimed)
 }
 
 test "people pay their taxes by what they've learned this year" {

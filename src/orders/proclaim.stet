@@ -1,0 +1,26 @@
+// The order to proclaim what an issue's coins are worth.
+import ../coinage { Face }
+import ../estates { Estate }
+import ../realm { Realm }
+import ./deed { Deed }
+
+pub type Refusal = no_such_issue | same_face(face: Face) | already_proclaimed
+
+// Crying a coin down robs its holders at once. Crying it up is paid for later, in prices.
+pub fn proclaim(edit realm: Realm, year: Size, face: Face) -> Deed {
+  claim realm.is_no_more_deceived_than(old realm)
+
+  id = realm.issue_of(year) else fail Refusal.no_such_issue
+  issue = realm.coinage.issues[id]
+  if face == issue.face { fail Refusal.same_face(face) }
+  if realm.has_proclaimed { fail Refusal.already_proclaimed }
+
+  for estate in Estate.all {
+    held = issue.at(:purse(estate)) + issue.at(:hoard(estate))
+    realm.resent(estate, :proclamation, held * max(issue.face - face, 0), fury: 250)
+  }
+
+  realm.coinage.proclaim(id, face)
+  realm.has_proclaimed = true
+  :proclaimed(year, face, issue.grains)
+}
