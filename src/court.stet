@@ -197,7 +197,17 @@ pub fn refuse(refusal: Refusal) -> Text {
     :pay(:more_than_owed(halfpence)) => "The soldiers are owed only {money(halfpence)}."
     :repair(:too_few_leaks(0)) => "The roof doesn't leak."
     :repair(:too_few_leaks(leaks)) => "The roof has only {leaks.with_noun("leak")}."
-    :pay(:cannot_afford(due)) | :repair(:cannot_afford(due)) | :cannot_afford(due) =>
+    :build(:no_courses) => "An order to build is for at least one course."
+    :build(:past_the_spire(0)) => "The cathedral is finished, and there's nothing more to build."
+    :build(:past_the_spire(unbuilt)) => "The cathedral lacks only {unbuilt.with_noun("course")}."
+    :build(:too_many_this_year(0)) =>
+      "The masons have laid their {yearly_courses} courses for this year."
+    :build(:too_many_this_year(allowance)) =>
+      "The masons can lay only {allowance.with_noun("more course")} this year."
+    :build(:merchants_short(left, due)) =>
+      "The farmers give no change, so the merchants would get only "
+        + "{money(left)} of their {money(due)}."
+    :pay(:cannot_afford(due)) | :repair(:cannot_afford(due)) | :build(:cannot_afford(due)) =>
       "That takes {money(due)}, which is more than the treasury holds."
     :proclaim(:already_proclaimed) => "The heralds are hoarse. There's one proclamation a year."
     :proclaim(:same_face(face)) => "That issue already passes for {money(face)}."
@@ -207,14 +217,6 @@ pub fn refuse(refusal: Refusal) -> Text {
     :nothing_to_recall => "Nobody will admit to having any."
     :cannot_replace(grains) =>
       "To replace those coins, the mint needs another {grains.with_noun("grain")} of bullion."
-    :no_courses => "An order to build is for at least one course."
-    :past_the_spire(0) => "The cathedral is finished, and there's nothing more to build."
-    :past_the_spire(unbuilt) => "The cathedral lacks only {unbuilt.with_noun("course")}."
-    :too_many_this_year(0) => "The masons have laid their {yearly_courses} courses for this year."
-    :too_many_this_year(allowance) =>
-      "The masons can lay only {allowance.with_noun("more course")} this year."
-    :merchants_short(left, due) => "The farmers give no change, so the merchants would get only "
-      + "{money(left)} of their {money(due)}."
   })
 }
 

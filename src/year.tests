@@ -130,7 +130,7 @@ test "the masons lay three courses in every year" {
   var realm = realm_where_every_year_is(:calm)
   _ = crown.obey(edit realm, :build(each(2, 3)))
   expect pass(edit realm) is none
-  expect crown.obey(edit realm, :build(4)) fails :too_many_this_year(3)
+  expect crown.obey(edit realm, :build(4)) fails :build(:too_many_this_year(3))
   expect crown.obey(edit realm, :build(none)) == :built(3, 360, :choir, false)
 }
 
