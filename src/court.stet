@@ -174,14 +174,15 @@ pub fn confirm(deed: Deed, realm: Realm) -> Text {
   "{paragraph(done)}\n{left}{reaction}"
 }
 
+const never_struck = "No such issue was ever struck."
+
 fn dies_are_cut(grains: Grains) -> Text {
   "This year's dies are already cut for {grains.with_noun("grain")}."
 }
 
 pub fn refuse(refusal: Refusal) -> Text {
   paragraph(match refusal {
-    :melt(:no_such_issue) | :proclaim(:no_such_issue) | :no_such_issue =>
-      "No such issue was ever struck."
+    :melt(:no_such_issue) | :proclaim(:no_such_issue) | :recall(:no_such_issue) => never_struck
     :mint(:dies_already_cut(grains, false)) | :remint(:same_silver(grains)) => dies_are_cut(grains)
     :mint(:dies_already_cut(grains, true)) => "{dies_are_cut(grains)} To melt this year's pennies "
       + "and start afresh, type remint in place of mint."
@@ -211,11 +212,12 @@ pub fn refuse(refusal: Refusal) -> Text {
       "That takes {money(due)}, which is more than the treasury holds."
     :proclaim(:already_proclaimed) => "The heralds are hoarse. There's one proclamation a year."
     :proclaim(:same_face(face)) => "That issue already passes for {money(face)}."
-    :no_dies => "A recall is paid in this year's pennies, so mint first. To cut the dies alone, "
-      + "mint no coins: mint 22 0"
-    :recalls_itself => "This year's pennies are what a recall is paid in. Name an older issue."
-    :nothing_to_recall => "Nobody will admit to having any."
-    :cannot_replace(grains) =>
+    :recall(:no_issue_to_pay_with) => "A recall is paid in this year's pennies, so mint first. "
+      + "To cut the dies alone, mint no coins: mint 22 0"
+    :recall(:recalls_itself) =>
+      "This year's pennies are what a recall is paid in. Name an older issue."
+    :recall(:nothing_to_recall) => "Nobody will admit to having any."
+    :recall(:cannot_replace(grains)) =>
       "To replace those coins, the mint needs another {grains.with_noun("grain")} of bullion."
   })
 }
@@ -240,7 +242,7 @@ pub fn annual_account(realm: Realm) -> Text {
 pub fn history(realm: Realm, issue_year: Size) -> Text {
   proved require realm.accounts_add_up()
 
-  if realm.issue_of(issue_year) is none { return refuse(:no_such_issue) }
+  if realm.issue_of(issue_year) is none { return never_struck }
   lines = realm.accounts.filter(line => line.issue_year == issue_year)
   if lines.is_empty() { return "No account has mentioned that issue yet." }
   "The travels of the {issue_name(issue_year)} pennies:\n{account.by_year(lines)}"

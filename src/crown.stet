@@ -1,4 +1,5 @@
-// The orders that the king can give, and what comes of each.
+// The orders that the king can give, and what holds of them all. Each has its own file in orders/,
+// with its refusals and claims.
 import ./coinage { Face, Grains }
 import ./estates { Estate }
 import ./orders/build { build, has_paid_for_courses }
@@ -7,11 +8,11 @@ import ./orders/melt { melt, melt_all }
 import ./orders/mint { mint }
 import ./orders/pay { pay_wages }
 import ./orders/proclaim { proclaim }
+import ./orders/recall { recall }
 import ./orders/remint { remint, spares_issues_in_use }
 import ./orders/repair { repair }
 import ./payments
 import ./realm { Realm }
-import ./recall
 
 // An order names an issue by its year. An amount that's left out means as much as possible.
 pub type Order =
@@ -33,11 +34,7 @@ pub type Refusal =
   | repair(repair.Refusal)
   | build(build.Refusal)
   | proclaim(proclaim.Refusal)
-  | no_such_issue
-  | no_dies
-  | recalls_itself
-  | nothing_to_recall
-  | cannot_replace(grains_short: Size)
+  | recall(recall.Refusal)
 
 pub fn obey(edit realm: Realm, order: Order) -> Deed {
   claim if fails { identical(realm, old realm) }
@@ -101,54 +98,6 @@ pub fn obey(edit realm: Realm, order: Order) -> Deed {
     :proclaim(year, face) => proclaim(edit realm, year, face) catch why {
       fail Refusal.proclaim(why)
     }
-    :recall(year) => order_recall(edit realm, year)
+    :recall(year) => recall(edit realm, year) catch why { fail Refusal.recall(why) }
   }
-}
-
-// Whether an estate has handed in what its own beliefs tell it to, and has had the proclaimed value
-// of that back.
-spec fn was_recalled(
-  before: Realm,
-  after: Realm,
-  estate: Estate,
-  old_id: Int,
-  new_id: Int,
-) -> Bool {
-  recalled = before.coinage.issues[old_id]
-  new = before.coinage.issues[new_id]
-  old_belief = before.people[Int(estate)].beliefs[old_id]
-  kept = recall.kept(recalled, new, estate, old_belief, after.people[Int(estate)].beliefs[new_id])
-  handed_in = recalled.at(:purse(estate)) + recalled.at(:hoard(estate)) - kept
-  replacements = after.coinage.issues[new_id].at(:purse(estate)) - new.at(:purse(estate))
-  after.coinage.issues[old_id].at(:purse(estate)) == 0
-    and after.coinage.issues[old_id].at(:hoard(estate)) == kept
-    and recall.is_made_up(recalled, handed_in, new, replacements)
-}
-
-fn order_recall(edit realm: Realm, year: Size) -> Deed {
-  claim realm.is_no_more_deceived_than(old realm)
-  claim if succeeds {
-    (old realm).issue_of(year) is some(old_id)
-      and (old realm).issue_of((old realm).year) is some(new_id)
-      and every estate: Estate { was_recalled(old realm, realm, estate, old_id, new_id) }
-  }
-
-  // The king is told of every coin of that issue that's still at home, outside his treasury.
-  claim if succeeds and (old realm).issue_of(year) is some(id) {
-    left = realm.coinage.issues[id]
-    result is :recalled(_, _, missing, _)
-      and missing == left.within(:anywhere) - left.at(:abroad) - left.at(:treasury)
-  }
-
-  old_id = realm.issue_of(year) else fail Refusal.no_such_issue
-  new_id = realm.issue_of(realm.year) else fail Refusal.no_dies
-  if old_id == new_id { fail Refusal.recalls_itself }
-
-  plan = recall.plan(realm, old_id, new_id)
-  if plan.handed_in() == 0 { fail Refusal.nothing_to_recall }
-  if plan.shortfall(realm) > 0 { fail Refusal.cannot_replace(plan.shortfall(realm)) }
-
-  plan.carry_out(edit realm)
-  missing = Estate.all.sum(estate => realm.coinage.issues[old_id].at(:hoard(estate)))
-  :recalled(plan.handed_in(), plan.replacements(), missing, has_buried: plan.hidden() > 0)
 }

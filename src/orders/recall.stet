@@ -1,12 +1,68 @@
-// A recall is a recoinage: the old coins are melted, and their owners are given new ones of the
-// same proclaimed value.
-import ./coinage { Issue }
-import ./estates { Estate }
-import ./opinion { Belief }
-import ./realm { Realm }
+// The order to recall an issue. It's a recoinage: the old coins are melted, and their owners are
+// given new ones of the same proclaimed value.
+import ../coinage { Issue }
+import ../estates { Estate }
+import ../opinion { Belief }
+import ../realm { Realm }
+import ./deed { Deed }
 
 const wariness = 75  // The percentage of their error about the new coin that a recall corrects.
 const bailiff_anger = 15  // For having their houses searched, besides what they lose.
+
+pub type Refusal =
+  | no_such_issue
+  | no_issue_to_pay_with
+  | recalls_itself
+  | nothing_to_recall
+  | cannot_replace(grains_short: Size)
+
+pub fn recall(edit realm: Realm, year: Size) -> Deed {
+  claim realm.is_no_more_deceived_than(old realm)
+  claim if succeeds {
+    (old realm).issue_of(year) is some(old_id)
+      and (old realm).issue_of((old realm).year) is some(new_id)
+      and every estate: Estate { was_recalled(old realm, realm, estate, old_id, new_id) }
+  }
+
+  // The king is told of every coin of that issue that's still at home, outside his treasury.
+  claim if succeeds and (old realm).issue_of(year) is some(id) {
+    left = realm.coinage.issues[id]
+    result is :recalled(_, _, missing, _)
+      and missing == left.within(:anywhere) - left.at(:abroad) - left.at(:treasury)
+  }
+
+  old_id = realm.issue_of(year) else fail Refusal.no_such_issue
+  new_id = realm.issue_of(realm.year) else fail Refusal.no_issue_to_pay_with
+  if old_id == new_id { fail Refusal.recalls_itself }
+
+  plan = plan_recall(realm, old_id, new_id)
+  if plan.handed_in() == 0 { fail Refusal.nothing_to_recall }
+  if plan.shortfall(realm) > 0 { fail Refusal.cannot_replace(plan.shortfall(realm)) }
+
+  plan.carry_out(edit realm)
+  missing = Estate.all.sum(estate => realm.coinage.issues[old_id].at(:hoard(estate)))
+  :recalled(plan.handed_in(), plan.replacements(), missing, has_buried: plan.hidden() > 0)
+}
+
+// Whether an estate has handed in what its own beliefs tell it to, and has had the proclaimed value
+// of that back.
+spec fn was_recalled(
+  before: Realm,
+  after: Realm,
+  estate: Estate,
+  old_id: Int,
+  new_id: Int,
+) -> Bool {
+  recalled = before.coinage.issues[old_id]
+  new = before.coinage.issues[new_id]
+  old_belief = before.people[Int(estate)].beliefs[old_id]
+  kept = kept_back(recalled, new, estate, old_belief, after.people[Int(estate)].beliefs[new_id])
+  handed_in = recalled.at(:purse(estate)) + recalled.at(:hoard(estate)) - kept
+  replacements = after.coinage.issues[new_id].at(:purse(estate)) - new.at(:purse(estate))
+  after.coinage.issues[old_id].at(:purse(estate)) == 0
+    and after.coinage.issues[old_id].at(:hoard(estate)) == kept
+    and is_made_up(recalled, handed_in, new, replacements)
+}
 
 // How one estate meets a recall.
 data Response {
@@ -26,7 +82,7 @@ spec fn seems_fair(recalled: Issue, new: Issue, old_belief: Int, new_belief: Int
 }
 
 // The recalled coins that an estate keeps from the bailiffs, all of which end up buried.
-pub spec fn kept(
+spec fn kept_back(
   recalled: Issue,
   new: Issue,
   estate: Estate,
@@ -38,7 +94,7 @@ pub spec fn kept(
 }
 
 // Whether the new coins make up the proclaimed value of the old, by less than one coin too much.
-pub spec fn is_made_up(recalled: Issue, handed_in: Int, new: Issue, replacements: Int) -> Bool {
+spec fn is_made_up(recalled: Issue, handed_in: Int, new: Issue, replacements: Int) -> Bool {
   handed_in * recalled.face <= replacements * new.face < handed_in * recalled.face + new.face
 }
 
@@ -54,7 +110,7 @@ spec fn follows_beliefs(response: Response, realm: Realm, old_id: Int, new_id: I
   response.is_willing == seems_fair(recalled, new, old_belief, response.belief)
     and response.from_purse + response.hidden == recalled.at(:purse(estate))
     and recalled.at(:hoard(estate)) - response.from_hoard + response.hidden
-      == kept(recalled, new, estate, old_belief, response.belief)
+      == kept_back(recalled, new, estate, old_belief, response.belief)
     and is_made_up(recalled, handed_in, new, response.replacements)
     and response.believed_loss == handed_in * recalled.face * max(given - offered, 0) / given
 }
@@ -93,7 +149,7 @@ fn respond(realm: Realm, estate: Estate, old_id: Size, new_id: Size) -> Response
 pub type Plan { old_id: Size, new_id: Size, responses: List<Response> }
   claim @responses.size == 3 and every at, response in @responses { Int(response.estate) == at }
 
-pub fn plan(realm: Realm, old_id: Size, new_id: Size) -> Plan {
+fn plan_recall(realm: Realm, old_id: Size, new_id: Size) -> Plan {
   claim result.old_id == old_id and result.new_id == new_id
   claim every response in result.responses { follows_beliefs(response, realm, old_id, new_id) }
 
@@ -104,13 +160,13 @@ pub fn plan(realm: Realm, old_id: Size, new_id: Size) -> Plan {
   }
 }
 
-pub fn Plan.handed_in(self) -> Size { @responses.sum(each => each.from_purse + each.from_hoard) }
-pub fn Plan.hidden(self) -> Size { @responses.sum(each => each.hidden) }
-pub fn Plan.replacements(self) -> Size { @responses.sum(each => each.replacements) }
+fn Plan.handed_in(self) -> Size { @responses.sum(each => each.from_purse + each.from_hoard) }
+fn Plan.hidden(self) -> Size { @responses.sum(each => each.hidden) }
+fn Plan.replacements(self) -> Size { @responses.sum(each => each.replacements) }
 
 // The grains of bullion that the crown would still need, after it has used the recalled silver, its
 // own bullion and the new coins in its treasury.
-pub fn Plan.shortfall(self, realm: Realm) -> Size {
+fn Plan.shortfall(self, realm: Realm) -> Size {
   new = realm.coinage.issues[@new_id]
   needed = (@replacements() - new.at(:treasury)) * new.grains
   max(needed - realm.coinage.bullion - @handed_in() * realm.coinage.issues[@old_id].grains, 0)

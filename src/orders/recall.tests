@@ -1,3 +1,5 @@
+import ../crown { obey }
+
 test "a recall into thinner coin profits the crown, and drives half the old coin underground" {
   var realm = Realm.new(1)
   _ = obey(edit realm, :mint(12, 0))
@@ -6,7 +8,7 @@ test "a recall into thinner coin profits the crown, and drives half the old coin
   expect realm.coinage.issues.map(issue => issue.at(:hoard(:farmers))) == [1000, 0]
   expect realm.coinage.issues.map(issue => issue.at(:purse(:farmers))) == [0, 1000]
   expect realm.folk(:farmers).anger == 15 + 20  // Half their money seems to lose 2/5 of its silver.
-  expect obey(edit realm, :recall(0)) fails :nothing_to_recall
+  expect obey(edit realm, :recall(0)) fails :recall(:nothing_to_recall)
 }
 
 test "a recall shows up a cheat that would have passed in the market" {
@@ -31,7 +33,7 @@ test "a recall into better coin is paid for with the crown's silver" {
   realm.folk(:farmers).beliefs[1] = 120
   realm.year += 1
   _ = obey(edit realm, :mint(24, 0))
-  expect obey(edit realm, :recall(1)) fails :cannot_replace(9600)
+  expect obey(edit realm, :recall(1)) fails :recall(:cannot_replace(9600))
   _ = obey(edit realm, :melt(0, 400))
   _ = obey(edit realm, :mint(24, 399))
   expect obey(edit realm, :recall(1)) == :recalled(800, 800, 0, false)
@@ -40,10 +42,10 @@ test "a recall into better coin is paid for with the crown's silver" {
 
 test "a recall needs a newer issue to pay with" {
   var realm = Realm.new(1)
-  expect obey(edit realm, :recall(0)) fails :no_dies
+  expect obey(edit realm, :recall(0)) fails :recall(:no_issue_to_pay_with)
   _ = obey(edit realm, :mint(20, 0))
-  expect obey(edit realm, :recall(1)) fails :recalls_itself
-  expect obey(edit realm, :recall(2)) fails :no_such_issue
+  expect obey(edit realm, :recall(1)) fails :recall(:recalls_itself)
+  expect obey(edit realm, :recall(2)) fails :recall(:no_such_issue)
 }
 
 test "people who underrate the old coin give it up gladly" {
@@ -72,7 +74,7 @@ test "a recall judges and repays both coins at their proclaimed values" {
   var realm = Realm.new(1)
   _ = obey(edit realm, :mint(18, 0))
   _ = obey(edit realm, :proclaim(0, 3))
-  expect obey(edit realm, :recall(0)) fails :cannot_replace(7350 * 18 - 4900 * 24 - 9600)
+  expect obey(edit realm, :recall(0)) fails :recall(:cannot_replace(7350 * 18 - 4900 * 24 - 9600))
   _ = obey(edit realm, :melt_all)
   expect obey(edit realm, :recall(0)) == :recalled(4900, 7350, 0, false)
 }
