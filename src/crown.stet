@@ -7,7 +7,7 @@ import ./orders/deed { Deed }
 import ./orders/melt { melt, melt_all }
 import ./orders/mint { mint }
 import ./orders/pay { pay_wages }
-import ./orders/proclaim { proclaim }
+import ./orders/proclaim { may_proclaim, proclaim }
 import ./orders/recall { recall }
 import ./orders/remint { remint, spares_issues_in_use }
 import ./orders/repair { repair }
@@ -50,14 +50,8 @@ pub fn obey(edit realm: Realm, order: Order) -> Deed {
     and realm.inherited == (old realm).inherited
     and realm.coinage.opening == (old realm).coinage.opening
 
-  // A proclamation is made just when it's the year's first, and gives a real issue a new value.
-  claim if order is :proclaim(year, face) {
-    succeeds
-      == (not (old realm).has_proclaimed
-        and (old realm).issue_of(year) is some(id)
-        and (old realm).coinage.issues[id].face != face)
-  }
-
+  // Only a proclamation that's made uses up the year's one.
+  claim if order is :proclaim(year, face) { succeeds == may_proclaim(old realm, year, face) }
   claim realm.has_proclaimed
     == ((old realm).has_proclaimed or (succeeds and order is :proclaim(_, _)))
 

@@ -9,6 +9,7 @@ pub type Refusal = no_such_issue | same_face(face: Face) | already_proclaimed
 // Crying a coin down robs its holders at once. Crying it up is paid for later, in prices.
 pub fn proclaim(edit realm: Realm, year: Size, face: Face) -> Deed {
   claim realm.is_no_more_deceived_than(old realm)
+  claim succeeds == may_proclaim(old realm, year, face)
 
   id = realm.issue_of(year) else fail Refusal.no_such_issue
   issue = realm.coinage.issues[id]
@@ -23,4 +24,11 @@ pub fn proclaim(edit realm: Realm, year: Size, face: Face) -> Deed {
   realm.coinage.proclaim(id, face)
   realm.has_proclaimed = true
   :proclaimed(year, face, issue.grains)
+}
+
+// A proclamation has to be the year's first, and to give a real issue a new value.
+pub spec fn may_proclaim(realm: Realm, year: Size, face: Face) -> Bool {
+  not realm.has_proclaimed
+    and realm.issue_of(year) is some(id)
+    and realm.coinage.issues[id].face != face
 }
