@@ -1,3 +1,5 @@
+import ./helpers { unwrapped }
+
 // 1,000 pennies are struck, and some of them go everywhere.
 fn travelled() -> Coinage {
   var money = Coinage.new()
@@ -41,7 +43,7 @@ test "the remarks compare the taxes with the hoards" {
   money.strike(id, 14)
   money.move(id, 14, :treasury, :purse(:farmers), :trade)
   money.move(id, 14, :purse(:farmers), :treasury, :tax)
-  expect remarks(draw_up(money, 4)).replace("\n", " ")
+  expect unwrapped(remarks(draw_up(money, 4)))
     == "The taxes came as 21 pennies, averaging 12.0 grains. Under the floorboards: 260 pennies, averaging 18.0."
   expect remarks([]) == "No taxes came in."
 }

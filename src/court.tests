@@ -1,5 +1,5 @@
 import ./commands
-import ./helpers { realm_with_courses }
+import ./helpers { is_readable, realm_with_courses, unwrapped }
 import ./opinion
 import ./realm { Grievance }
 
@@ -27,8 +27,8 @@ test "the people's table fits in 80 columns, and names every grievance" (
   }
 
   text = people(realm)
-  expect text.lines().all(line => line.size <= 80)
-  words = text.words().list().join(" ")
+  expect is_readable(text)
+  words = unwrapped(text)
   for estate in Estate.all {
     folk = realm.folk(estate)
     causes = folk.grievances.map((grievance, anger) => "{grievance.words} +{anger}").join(", ")
@@ -45,7 +45,7 @@ fn number_after(text: Str, phrase: Str) -> (Int, Text) {
 }
 
 test "a player who goes by the introduction or by help foresees every uprising, and no other" {
-  told = each(introduction(1), commands.help_text).words().list().join(" ")
+  told = unwrapped(each(introduction(1), commands.help_text))
   (fade, rest) = number_after(told, "When you type next, anger first fades by ")
   (limit, _) = number_after(rest, "grievances are then added, and an estate that's then at ")
 
@@ -90,7 +90,7 @@ test "the king is offered no course beyond the spire" {
 test "the cathedral fits in 80 columns at any height, and at the highest prices" {
   var realm = realm_with_courses(each(0..=30))
   for edit folk in realm.people { folk.price = 4800 }
-  expect building_site(realm).lines().all(line => line.size <= 80)
+  expect is_readable(building_site(realm))
 }
 
 test "a part is announced by the order that finishes it, and changes the remark" {
@@ -106,23 +106,20 @@ test "a part is announced by the order that finishes it, and changes the remark"
 
 test "the introduction mentions the cathedral, and help gives its rules and the score's parts" {
   expect introduction(1).contains("cathedral")
-  expect commands.help_text.words()
-    .list()
-    .join(" ")
-    .contains(
-      each(
-        "build [COURSES]",
-        "You may lay 3 courses a year.",
-        "20d to the farmers for carting and 40d to the merchants for stone",
-        "The choir is finished at 5 courses, the shrine at 15 and the spire at 30",
-        "If you lay none all year, one falls, but not in a drought or from a finished part.",
-        "2% of the purse of each estate whose anger is under 30 when you type next",
-        "pilgrims, with 100d",
-        "out of 100: 40 for the coin, 15 for the roof, 15 for the peace and 30 for the cathedral",
-        "No coin is judged to hold more than 24 grains for each 1d that it passes for",
-        "one at 0.5d counts as 12 at most",
-      )
+  expect unwrapped(commands.help_text).contains(
+    each(
+      "build [COURSES]",
+      "You may lay 3 courses a year.",
+      "20d to the farmers for carting and 40d to the merchants for stone",
+      "The choir is finished at 5 courses, the shrine at 15 and the spire at 30",
+      "If you lay none all year, one falls, but not in a drought or from a finished part.",
+      "2% of the purse of each estate whose anger is under 30 when you type next",
+      "pilgrims, with 100d",
+      "out of 100: 40 for the coin, 15 for the roof, 15 for the peace and 30 for the cathedral",
+      "No coin is judged to hold more than 24 grains for each 1d that it passes for",
+      "one at 0.5d counts as 12 at most",
     )
+  )
 }
 
 test "help gives the order to remint, and says when it's too late" {

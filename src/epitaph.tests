@@ -1,8 +1,8 @@
-import ./helpers { realm_with_courses }
+import ./helpers { realm_with_courses, unwrapped }
 
 test "a perfect reign scores 70 and one for each course, and only the spire makes a Builder" {
   courses = each(0..=30)
-  text = write(Realm { ..realm_with_courses(courses), leaks: 0 }, :old_age).replace("\n", " ")
+  text = unwrapped(write(Realm { ..realm_with_courses(courses), leaks: 0 }, :old_age))
   expect text.contains(if courses == 30 { "Osric the Builder." } else { "Osric the Sterling." })
   expect text.contains("and {courses} of 30 for the cathedral: {70 + courses} in all.")
   expect text.contains("leave 24.0.")
@@ -36,9 +36,9 @@ test "only the treasury and the purses count as money in use" {
     (coinage.Place.abroad, "40 of 40"),
   )
 
-  expect write(realm, :old_age).replace("\n", " ").contains("20 of 40")
+  expect unwrapped(write(realm, :old_age)).contains("20 of 40")
   realm.coinage.move(id, 5800, :treasury, place, :trade)
-  expect write(realm, :old_age).replace("\n", " ").contains(score)
+  expect unwrapped(write(realm, :old_age)).contains(score)
 }
 
 test "crying the coin down earns no more than an honest penny does" {
@@ -56,7 +56,7 @@ test "a realm with no money in use scores nothing for its coin" {
     realm.coinage.move(0, held, :purse(estate), :hoard(estate), :saving)
   }
 
-  text = write(realm, :old_age).replace("\n", " ")
+  text = unwrapped(write(realm, :old_age))
   expect text.contains("30 in all") and text.contains("leave 0.0.")
 }
 
@@ -74,7 +74,7 @@ test "the Sterling needs 21 grains, under 10 leaks and under 30 anger" {
   money.strike(id, 1)
   var realm = Realm { ..Realm.new(1), coinage: money, leaks }
   for edit folk in realm.people { folk.anger = anger }
-  expect write(realm, :old_age).replace("\n", " ").contains("Osric {name}.")
+  expect unwrapped(write(realm, :old_age)).contains("Osric {name}.")
 }
 
 type Pile { grains: coinage.Grains, face: coinage.Face, coins: u8 }

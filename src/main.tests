@@ -1,5 +1,6 @@
 // These tests play the real program on a simulated machine.
 import server/scenarios { run_command }
+import ./helpers { is_readable, unwrapped }
 
 // Returns what a game prints when these lines are typed.
 fn play(input: Str, seed: u32 = 1) -> Text {
@@ -65,7 +66,7 @@ test "a whole reign fits in 80 columns, and the seed replays it" with scenarios 
   input = "help\n" + years.join("coins\nfollow old\n")
   output = play(input)
   expect output.contains("You die in your bed")
-  expect output.lines().filter(line => line.size > 80).is_empty()
+  expect is_readable(output)
   expect output == play(input)
 }
 
@@ -80,7 +81,7 @@ test "last year's account reads the same after this year's orders" with scenario
 
 test "an estate with many grievances still fits in 80 columns" with scenarios {
   output = play("mint 12\npay 450\nnext\nmint 12\npay 900\nrecall old\nproclaim y2 0.5\n")
-  expect output.lines().filter(line => line.size > 80) == []
+  expect is_readable(output)
 }
 
 // Plays reign 29 up to its drought in year 4, and then these lines.
@@ -119,8 +120,8 @@ test "a king survives next at 102 anger, and the introduction and help say why" 
   output = play("mint 20\nnext\npay\nproclaim y1 0.5\nnext\nhelp\n", seed: 29)
   expect anger_shown(output, "Soldiers").last_items(2) == [102, 86]
   expect output.contains("Year 3 of 15")
-  expect output.words().list().join(" ").count("anger first fades by 15%") == 2
-  expect output.lines().filter(line => line.size > 80) == []
+  expect unwrapped(output).count("anger first fades by 15%") == 2
+  expect is_readable(output)
 }
 
 test "anger that's still 100 or more once it has faded deposes the king" with scenarios {
@@ -218,7 +219,7 @@ test "neglected work keeps through the drought, and then falls back to the choir
 test "a course falls even in the last year" with scenarios {
   output = play(bad_issue + "next\n" + idle_year.repeat(12) + building_year + idle_year, seed: 29)
   expect output.contains("falls, leaving 2.") and output.contains("You die in your bed")
-  expect output.replace("\n", " ").contains("and 2 of 30 for the cathedral")
+  expect unwrapped(output).contains("and 2 of 30 for the cathedral")
 }
 
 // A year's account, each time that it was printed.
@@ -258,12 +259,10 @@ test "the shrine brings pilgrims that year, with the king's worst pennies" with 
 
 test "fourteen honest years with no cathedral score 67" with scenarios {
   years = "melt all\nmint 24\npay\nrepair\nnext\n".repeat(14)
-  expect play(bad_issue + "next\n" + years, seed: 29)
-    .replace("\n", " ")
-    .contains(
-      "Osric the Sterling. They give you 40 of 40 for the coin, 13 of 15 for the roof, "
-        + "14 of 15 for the peace and 0 of 30 for the cathedral: 67 in all."
-    )
+  expect unwrapped(play(bad_issue + "next\n" + years, seed: 29)).contains(
+    "Osric the Sterling. They give you 40 of 40 for the coin, 13 of 15 for the roof, "
+      + "14 of 15 for the peace and 0 of 30 for the cathedral: 67 in all."
+  )
 }
 
 test "a thinner penny finishes the spire, and scores 86" with scenarios {
@@ -272,11 +271,11 @@ test "a thinner penny finishes the spire, and scores 86" with scenarios {
   last_year = output.cut_text("Year 15 of 15").1 else panic("the king fell")
   expect courses_shown(last_year) == [28] and last_year.contains("The masons lay 2 courses")
   expect last_year.contains("making 30. The spire is finished")
-  expect last_year.replace("\n", " ").contains(
+  expect unwrapped(last_year).contains(
     "Osric the Builder. They give you 30 of 40 for the coin, 13 of 15 for the roof, "
       + "13 of 15 for the peace and 30 of 30 for the cathedral: 86 in all."
   )
-  expect output.lines().filter(line => line.size > 80) == []
+  expect is_readable(output)
 }
 
 test "a slip at the mint is put right, and leaves no mark on the account" with scenarios {
@@ -372,7 +371,7 @@ test "it's too late to remint once a penny has been paid out, in any way" with s
   )
 
   before = answers("mint 12\n{order}\n")
-  output = answers("mint 12\n{order}\nremint 24\n").trim_prefix(before).trim().replace("\n", " ")
+  output = unwrapped(answers("mint 12\n{order}\nremint 24\n").trim_prefix(before))
   expect output
     == "It's too late to recut the dies. You've paid out {spent} of this year's issue, "
       + "and a coin keeps the silver that it was struck with."
@@ -407,7 +406,7 @@ test "melt 1 melts nothing, and melt y1 1 melts one penny" with scenarios {
 fn debasers_epitaph(orders: Str) -> Text {
   years = "melt all\nmint 16\npay\nrepair\nnext\n".repeat(14)
   ending = answers("{years}melt all\n{orders}\nnext\n").cut_text("You die in your bed").1
-  (ending else panic("the king fell")).replace("\n", " ")
+  unwrapped(ending else panic("the king fell"))
 }
 
 test "crying down honest pennies doesn't buy a debaser a good name" with scenarios {
@@ -437,7 +436,7 @@ test "halfpennies of 12 grains count as honest money" with scenarios {
 // What reign 29 answers to the last of these orders, as far as the treasury, on one line.
 fn last_answer(earlier: Str, order: Str) -> Text {
   reply = answers("{earlier}{order}\n").trim_prefix(answers(earlier))
-  reply.cut_text("(Treasury").0.words().list().join(" ")
+  unwrapped(reply.cut_text("(Treasury").0)
 }
 
 test "a recall counts the coins that were buried in earlier years" with scenarios {
@@ -565,12 +564,10 @@ test "a debaser whose last recall angers the people is Coppernose" with scenario
 
 test "a debaser who neglects only the roof is the Forgiven" with scenarios {
   years = "melt all\nmint 16\npay\nrepair\nnext\n".repeat(12)
-  expect answers(years + "melt all\nmint 16\npay\nnext\n".repeat(3))
-    .replace("\n", " ")
-    .contains(
-      "Osric the Forgiven. They give you 27 of 40 for the coin, 9 of 15 for the roof, "
-        + "13 of 15 for the peace and 0 of 30 for the cathedral: 49 in all."
-    )
+  expect unwrapped(answers(years + "melt all\nmint 16\npay\nnext\n".repeat(3))).contains(
+    "Osric the Forgiven. They give you 27 of 40 for the coin, 9 of 15 for the roof, "
+      + "13 of 15 for the peace and 0 of 30 for the cathedral: 49 in all."
+  )
 }
 
 test "a king is told how few courses the cathedral lacks, and when it lacks none" with scenarios {

@@ -4,7 +4,7 @@ import ./coinage { Face, Grains, Place }
 import ./crown
 import ./estates { Estate }
 import ./fortune { Fortune }
-import ./helpers { cathedral_of }
+import ./helpers { cathedral_of, try_order }
 import ./opinion { Belief }
 import ./realm { Realm }
 import ./year
@@ -281,10 +281,10 @@ test "years pass as they do in the model" (
   for (offered, wanted) in years {
     var model = model_of(realm)
     due = min(Int(offered), min(realm.wages_owed, model.value(treasury)))
-    _ = crown.obey(edit realm, :pay(due)) catch _ { :paid(0) }
+    _ = try_order(edit realm, :pay(due))
     _ = model.pay(model.ranked(coin => 12 * coin.grains / coin.face), treasury, soldiers, due)
 
-    _ = crown.obey(edit realm, :build(wanted.map(count => count))) catch _ { :paid(0) }
+    _ = try_order(edit realm, :build(wanted.map(count => count)))
     for count in reverse 0..=4 {
       if (wanted else count) == count and model.build(count) { break }
     }
@@ -311,7 +311,7 @@ test "pennies are reminted as they are in the model" (
   for (grains, wanted, wages) in orders {
     var model = model_of(realm)
     model.remint(grains, wanted.map(count => count))
-    _ = crown.obey(edit realm, :remint(grains, wanted.map(count => count))) catch _ { :paid(0) }
+    _ = try_order(edit realm, :remint(grains, wanted.map(count => count)))
     expect model_of(realm) == model
     _ = crown.obey(edit realm, :pay(Int(wages)))
   }

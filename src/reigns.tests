@@ -7,7 +7,7 @@ import ./crown { Order }
 import ./epitaph
 import ./estates { Estate }
 import ./fortune
-import ./helpers { realm_with_courses }
+import ./helpers { is_readable, realm_with_courses, try_order, unwrapped }
 import ./realm { Realm }
 import ./wording { issue_name, pennies }
 import ./year
@@ -43,11 +43,6 @@ fn wealth(realm: Realm, estate: Estate) -> Int {
   realm.coinage.value_at(:purse(estate)) + realm.coinage.value_at(:hoard(estate))
 }
 
-// Whether there's something to read, and a terminal of 80 columns shows it as it's laid out.
-fn is_readable(text: Str) -> Bool {
-  not text.is_empty() and text.lines().all(line => line.size <= 80)
-}
-
 fn check_step(before: Realm, after: Realm) {
   expect account.count_silver(after.coinage).summary().ends_with("= 240,000.")
   for id, issue in before.coinage.issues {
@@ -78,10 +73,7 @@ fn check_remint(before: Realm, after: Realm) {
   expect rest == before
 }
 
-fn is_obeyed(take realm: Realm, order: Order) -> Bool {
-  _ = crown.obey(edit realm, order) catch _ { return false }
-  true
-}
+fn is_obeyed(take realm: Realm, order: Order) -> Bool { try_order(edit realm, order) }
 
 // A slip that's put right at once leaves just the realm that the right order would have.
 fn check_slip(realm: Realm, grains: Grains) {
@@ -100,7 +92,7 @@ fn check_slip(realm: Realm, grains: Grains) {
 
 // Checks a recall's answer against the issue's coins, as they lay before it and after.
 fn check_recall_answer(answer: Str, before: Issue, after: Issue) {
-  told = answer.words().list().join(" ")
+  told = unwrapped(answer)
   hoarded = lying(after)[2]
   expect told.contains("takes in {pennies(lying(before).sum() - lying(after).sum())},")
   expect told.contains("can't be found") == (hoarded > 0)
@@ -123,11 +115,10 @@ fn has_stopped_short(after: Realm, order: Order) -> Bool {
 
   if not is_bare { return false }
   var repeated = copy after
-  _ = crown.obey(edit repeated, order) catch _ { return false }
-  repeated.coinage.issues != after.coinage.issues
+  try_order(edit repeated, order) and repeated.coinage.issues != after.coinage.issues
 }
 
-fn says_build_again(answer: Str) -> Bool { answer.replace("\n", " ").contains("build again") }
+fn says_build_again(answer: Str) -> Bool { unwrapped(answer).contains("build again") }
 
 fn give(edit realm: Realm, order: Order) {
   before = copy realm

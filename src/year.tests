@@ -1,6 +1,6 @@
 import ./crown
 import ./fortune { Fortune }
-import ./helpers { cathedral_of }
+import ./helpers { cathedral_of, try_order }
 
 fn realm_where_every_year_is(fortune: Fortune) -> Realm {
   Realm { ..Realm.new(1), fortunes: List.filled(reign_years, fortune) }
@@ -66,10 +66,7 @@ fn recoin_yearly(seed: u32, first: Int, years_per_grain: Int) -> Ending {
   loop {
     grains = first - realm.year / years_per_grain
     orders: List<crown.Order> = [:melt_all, :mint(grains, none), :pay(none), :repair(none)]
-    for order in orders {
-      _ = crown.obey(edit realm, order) catch _ { continue }
-    }
-
+    for order in orders { _ = try_order(edit realm, order) }
     if pass(edit realm) is some(end) { return end }
   }
 }
@@ -145,7 +142,7 @@ test "a neglected course falls, but not in a drought or from a finished part" {
 test "one course keeps the work standing, and a refused order doesn't" {
   (ordered, standing) = each((1, 3), (0, 1), (4, 1))
   var realm = Realm { ..realm_where_every_year_is(:gales), cathedral: cathedral_of(2) }
-  _ = crown.obey(edit realm, :build(ordered)) catch _ { :paid(0) }
+  _ = try_order(edit realm, :build(ordered))
   _ = pass(edit realm)
   expect realm.cathedral.courses == standing
 }
