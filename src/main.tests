@@ -2,8 +2,8 @@
 import server/scenarios { run_command }
 import ./helpers { is_readable, unwrapped }
 
-// Returns what a game prints when these lines are typed.
-fn play(input: Str, seed: u32 = 1) -> Text {
+// Returns all that a game prints when these lines are typed.
+fn play(input: Str, seed: u32 = 29) -> Text {
   var output = ""
   scenarios.run(main, autostart: false, () => {
     run = run_command("--seed {seed}", input: input)
@@ -12,6 +12,46 @@ fn play(input: Str, seed: u32 = 1) -> Text {
   })
 
   output
+}
+
+// Returns just what reign 29 prints for these orders, when they come after some others.
+fn answers(orders: Str, after: Str = "") -> Text {
+  whole = play(after + orders)
+  (whole.strip_prefix(play(after)) else panic("the reign went another way")).trim_end()
+}
+
+// The figure in one column after a label, on each line that starts with that label.
+fn figures_shown(output: Str, label: Str, column: Size = 0) -> List<Int> {
+  rows = output.lines().filter_map(line => line.strip_prefix(label))
+  rows.filter_map(row => (try row.words().get(column)).to_int())
+}
+
+fn anger_shown(output: Str, estate: Str) -> List<Int> { figures_shown(output, estate, column: 1) }
+
+// A year's account, each time that it was printed.
+fn accounts_shown(output: Str, year: Int) -> List<Text> {
+  pieces = output.split_text("The account for year {year},").list()
+  pieces[1..].map(piece => "{piece.cut_text("\n\n").0.trim_end()}")
+}
+
+// The king recoins his treasury, pays the soldiers and mends what he can.
+fn usual_orders(grains: Int) -> Text { "melt all\nmint {grains}\npay\nrepair\n" }
+
+fn usual_year(grains: Int) -> Text { usual_orders(grains) + "next\n" }
+
+// First orders that buy a sound roof with one bad issue.
+const bad_issue = "mint 4 1200\nrepair\npay\n"
+
+const building_year = "melt all\nmint 20\nbuild\npay\nrepair\nnext\n"
+
+// The first years of a king who builds in every one.
+fn building_years(count: Size) -> Text {
+  bad_issue + "build\nnext\n" + building_year.repeat(count - 1)
+}
+
+// The first years of a king who builds with what's left over, and has a spire after fifteen.
+fn spire_years(count: Size) -> Text {
+  bad_issue + "next\n" + (usual_orders(18) + "build\nnext\n").repeat(count - 1)
 }
 
 test "each order is answered with what the crown has left" with scenarios {
@@ -27,7 +67,7 @@ test "mistakes and refusals are explained, and change nothing" with scenarios {
   output = play("mint 30\n\nmelt old 901\nlook\n")
   expect output.contains("A penny holds from 1 to 24 grains")
   expect output.contains("The treasury has only 900 pennies of that issue.")
-  expect output.count(court.situation(Realm.new(1))) == 2
+  expect output.count(court.situation(Realm.new(29))) == 2
 }
 
 test "nothing is obeyed after quit" with scenarios {
@@ -62,12 +102,12 @@ test "the treasury shows a coin's value once it's been proclaimed" with scenario
 }
 
 test "a whole reign fits in 80 columns, and the seed replays it" with scenarios {
-  years = List.filled_by(15, year => "melt all\nmint {20 - (year + 1) / 2}\npay\nrepair\nnext\n")
+  years = List.filled_by(15, year => usual_year(20 - (year + 1) / 2))
   input = "help\n" + years.join("coins\nfollow old\n")
-  output = play(input)
+  output = play(input, seed: 1)
   expect output.contains("You die in your bed")
   expect is_readable(output)
-  expect output == play(input)
+  expect output == play(input, seed: 1)
 }
 
 test "the people's reaction to a recall is shown at once" with scenarios {
@@ -84,40 +124,28 @@ test "an estate with many grievances still fits in 80 columns" with scenarios {
   expect is_readable(output)
 }
 
-// Plays reign 29 up to its drought in year 4, and then these lines.
-fn play_from_drought(input: Str) -> Text {
-  opening = "mint 24\npay\nrepair\nnext\nmint 24\npay\nnext\nmint 24\npay\nrepair 2\nnext\n"
-  play(opening + input, seed: 29)
-}
-
-// The leaks that each year began with.
-fn leaks_shown(output: Str) -> List<Int> {
-  output.lines().filter_map(line => (try line.strip_prefix("Roof: ")).cut(' ').0.to_int())
-}
+// The three years before the drought, which leave 20 leaks.
+const until_drought =
+  "mint 24\npay\nrepair\nnext\nmint 24\npay\nnext\nmint 24\npay\nrepair 2\nnext\n"
 
 test "a roof with 20 leaks keeps through a drought, as the omen says" with scenarios {
-  output = play_from_drought("pay\nnext\n")
+  output = play(until_drought + "pay\nnext\n")
   expect output.contains("Year 4 of 15 =====\nDrought. The roof will keep")
-  expect leaks_shown(output) == [11, 10, 14, 20, 20]
+  expect figures_shown(output, "Roof:") == [11, 10, 14, 20, 20]
   expect output.contains("Cheats will be found out.\nTreasury: 1,440d")
 }
 
 test "a drought leaves what the masons left, and leaks breed again the year after" with scenarios {
-  fallen = play_from_drought("pay\nrepair 1\nnext\npay\nnext\n")
-  expect leaks_shown(fallen) == [11, 10, 14, 20, 19]
+  fallen = play(until_drought + "pay\nrepair 1\nnext\npay\nnext\n")
+  expect figures_shown(fallen, "Roof:") == [11, 10, 14, 20, 19]
   expect fallen.contains("The reign ends in year 5 =====\nThe roof comes down")
 
-  standing = play_from_drought("pay\nrepair 2\nnext\npay\nnext\n")
-  expect leaks_shown(standing) == [11, 10, 14, 20, 18, 24]
-}
-
-// An estate's anger, each time that it was shown.
-fn anger_shown(output: Str, title: Str) -> List<Int> {
-  output.lines().filter_map(line => (try (try line.strip_prefix(title)).words().get(1)).to_int())
+  standing = play(until_drought + "pay\nrepair 2\nnext\npay\nnext\n")
+  expect figures_shown(standing, "Roof:") == [11, 10, 14, 20, 18, 24]
 }
 
 test "a king survives next at 102 anger, and the introduction and help say why" with scenarios {
-  output = play("mint 20\nnext\npay\nproclaim y1 0.5\nnext\nhelp\n", seed: 29)
+  output = play("mint 20\nnext\npay\nproclaim y1 0.5\nnext\nhelp\n")
   expect anger_shown(output, "Soldiers").last_items(2) == [102, 86]
   expect output.contains("Year 3 of 15")
   expect unwrapped(output).count("anger first fades by 15%") == 2
@@ -146,13 +174,7 @@ test "all in place of grains, an issue or a coin's value changes nothing" with s
   output = play("mint all\nrecall all\nproclaim old all\nlook\n")
   mistakes: List<commands.Mistake> = [:grains, :issue, :pence]
   advice = mistakes.map(mistake => mistake.advice).join("\n")
-  expect output.ends_with("{advice}\n{court.situation(Realm.new(1))}\n")
-}
-
-// What reign 29 answers to some orders in its first year.
-fn answers(input: Str) -> Text {
-  after_opening = play(input, seed: 29).cut_text("next ends the year)\n").1
-  (after_opening else panic("no opening")).trim_end()
+  expect output.ends_with("{advice}\n{court.situation(Realm.new(29))}\n")
 }
 
 test "three courses may be laid in a year, over all its orders" with scenarios {
@@ -193,44 +215,24 @@ test "a course is refused whole if paying the farmers leaves the merchants short
   expect output.replace(refusal, "") == answers(orders + "look\nnext\n")
 }
 
-// Years of reign 29, which one bad issue starts off with a sound roof.
-const bad_issue = "mint 4 1200\nrepair\npay\n"
-const building_year = "melt all\nmint 20\nbuild\npay\nrepair\nnext\n"
-const idle_year = "melt all\nmint 20\npay\nrepair\nnext\n"
-
-// Builds in each of the first years of that reign, and then plays these lines.
-fn play_builder(years: Size, input: Str = "") -> Text {
-  play(bad_issue + "build\nnext\n" + building_year.repeat(years - 1) + input, seed: 29)
-}
-
-// The courses that each year began with.
-fn courses_shown(output: Str) -> List<Int> {
-  output.lines().filter_map(line => (try line.strip_prefix("Cathedral: ")).cut(' ').0.to_int())
-}
-
 test "neglected work keeps through the drought, and then falls back to the choir" with scenarios {
-  output = play_builder(3, idle_year.repeat(4))
-  expect courses_shown(output) == [0, 1, 4, 7, 7, 6, 5, 5]
+  output = play(building_years(3) + usual_year(20).repeat(4))
+  expect figures_shown(output, "Cathedral:") == [0, 1, 4, 7, 7, 6, 5, 5]
   expect output.count("A course of the cathedral falls") == 2
   expect output.contains("falls, leaving 6.\n\n===== Year 6 ")
   expect output.contains("falls, leaving 5.\n\n===== Year 7 ")
 }
 
 test "a course falls even in the last year" with scenarios {
-  output = play(bad_issue + "next\n" + idle_year.repeat(12) + building_year + idle_year, seed: 29)
+  years = usual_year(20).repeat(12) + building_year + usual_year(20)
+  output = play(bad_issue + "next\n" + years)
   expect output.contains("falls, leaving 2.") and output.contains("You die in your bed")
   expect unwrapped(output).contains("and 2 of 30 for the cathedral")
 }
 
-// A year's account, each time that it was printed.
-fn accounts_shown(output: Str, year: Int) -> List<Text> {
-  pieces = output.split_text("The account for year {year},").list()
-  pieces[1..].map(piece => "{piece.cut_text("\n\n").0.trim_end()}")
-}
-
 test "the plate begins with the choir, and is empty while everyone is angry" with scenarios {
-  output = play_builder(5)
-  expect courses_shown(output) == [0, 1, 4, 7, 10, 13]
+  output = play(building_years(5))
+  expect figures_shown(output, "Cathedral:") == [0, 1, 4, 7, 10, 13]
   expect not accounts_shown(output, 2)[0].contains("plate")
   for year in [3, 4] {
     expect accounts_shown(output, year)[0].ends_with("\nNothing came from the plate.")
@@ -242,7 +244,7 @@ test "the plate begins with the choir, and is empty while everyone is angry" wit
 }
 
 test "the shrine brings pilgrims that year, with the king's worst pennies" with scenarios {
-  output = play_builder(6, "melt all\naccount\n")
+  output = play(building_years(6) + "melt all\naccount\n")
   expect output.contains("making 16. The shrine is finished")
   [first, again] = accounts_shown(output, 6) else panic("not printed twice")
   expect first == again and first.contains("The taxes came as 1,313 pennies")
@@ -258,18 +260,18 @@ test "the shrine brings pilgrims that year, with the king's worst pennies" with 
 }
 
 test "fourteen honest years with no cathedral score 67" with scenarios {
-  years = "melt all\nmint 24\npay\nrepair\nnext\n".repeat(14)
-  expect unwrapped(play(bad_issue + "next\n" + years, seed: 29)).contains(
+  years = usual_year(24).repeat(14)
+  expect unwrapped(play(bad_issue + "next\n" + years)).contains(
     "Osric the Sterling. They give you 40 of 40 for the coin, 13 of 15 for the roof, "
       + "14 of 15 for the peace and 0 of 30 for the cathedral: 67 in all."
   )
 }
 
 test "a thinner penny finishes the spire, and scores 86" with scenarios {
-  years = "melt all\nmint 18\npay\nrepair\nbuild\nnext\n".repeat(14)
-  output = play(bad_issue + "next\n" + years, seed: 29)
+  output = play(spire_years(15))
   last_year = output.cut_text("Year 15 of 15").1 else panic("the king fell")
-  expect courses_shown(last_year) == [28] and last_year.contains("The masons lay 2 courses")
+  expect figures_shown(last_year, "Cathedral:") == [28]
+    and last_year.contains("The masons lay 2 courses")
   expect last_year.contains("making 30. The spire is finished")
   expect unwrapped(last_year).contains(
     "Osric the Builder. They give you 30 of 40 for the coin, 13 of 15 for the roof, "
@@ -347,7 +349,7 @@ test "a proclamation outlasts a remint" with scenarios {
 }
 
 test "a remint leaves older issues alone" with scenarios {
-  output = answers("melt all\nmint 18\npay\nrepair\nnext\nmint 24\nremint 12\nlook\ncoins\n")
+  output = answers(usual_year(18) + "mint 24\nremint 12\nlook\ncoins\n")
   expect output.contains("The mint strikes 100 pennies of 24 grains.")
   expect output.contains("melts 100 pennies, and strikes 200 pennies of 12 grains.")
   expect output.contains("Treasury: 1,433d, as 1,233 y1 (18gr), 200 y2 (12gr).\nBullion: 6 grains.")
@@ -370,9 +372,7 @@ test "it's too late to remint once a penny has been paid out, in any way" with s
     ("recall old", "2,450 pennies"),
   )
 
-  before = answers("mint 12\n{order}\n")
-  output = unwrapped(answers("mint 12\n{order}\nremint 24\n").trim_prefix(before))
-  expect output
+  expect unwrapped(answers("remint 24\n", after: "mint 12\n{order}\n"))
     == "It's too late to recut the dies. You've paid out {spent} of this year's issue, "
       + "and a coin keeps the silver that it was struck with."
 }
@@ -402,60 +402,57 @@ test "melt 1 melts nothing, and melt y1 1 melts one penny" with scenarios {
     """)
 }
 
-// How history judges fourteen years of 16-grain pennies, and a last year of these orders.
-fn debasers_epitaph(orders: Str) -> Text {
-  years = "melt all\nmint 16\npay\nrepair\nnext\n".repeat(14)
-  ending = answers("{years}melt all\n{orders}\nnext\n").cut_text("You die in your bed").1
-  unwrapped(ending else panic("the king fell"))
-}
+// Every year but the last, in pennies of 16 grains.
+const debasing_years = usual_year(16).repeat(14)
 
 test "crying down honest pennies doesn't buy a debaser a good name" with scenarios {
-  text = debasers_epitaph("mint 24\nproclaim y15 0.5")
+  text = unwrapped(answers("melt all\nmint 24\nproclaim y15 0.5\nnext\n", after: debasing_years))
   expect text.contains("Osric the Artful. They give you 30 of 40 for the coin")
   expect text.contains("53 in all.") and text.ends_with("and leave 18.0.")
 }
 
 test "a last honest issue helps a debaser, and so does crying down a bad one" with scenarios {
   (orders, left, coin, score) = each(
-    ("mint 24", "18.8", 31, 54),
-    ("mint 16\npay\nrepair\nproclaim y14 0.5", "17.4", 29, 53),
-    ("mint 16\npay\nrepair", "16.1", 26, 52),
+    ("melt all\nmint 24\nnext\n", "18.8", 31, 54),
+    (usual_orders(16) + "proclaim y14 0.5\nnext\n", "17.4", 29, 53),
+    (usual_year(16), "16.1", 26, 52),
   )
 
-  text = debasers_epitaph(orders)
+  text = unwrapped(answers(orders, after: debasing_years))
   expect text.contains("{coin} of 40 for the coin") and text.contains("{score} in all.")
   expect text.ends_with("and leave {left}.")
 }
 
 test "halfpennies of 12 grains count as honest money" with scenarios {
-  text = debasers_epitaph("mint 12\nproclaim y15 0.5")
+  text = unwrapped(answers("melt all\nmint 12\nproclaim y15 0.5\nnext\n", after: debasing_years))
   expect text.contains("31 of 40 for the coin") and text.contains("54 in all.")
   expect text.ends_with("and leave 18.8.")
 }
 
-// What reign 29 answers to the last of these orders, as far as the treasury, on one line.
-fn last_answer(earlier: Str, order: Str) -> Text {
-  reply = answers("{earlier}{order}\n").trim_prefix(answers(earlier))
-  unwrapped(reply.cut_text("(Treasury").0)
-}
-
 test "a recall counts the coins that were buried in earlier years" with scenarios {
-  first_year = "melt all\nmint 18\npay\nrepair\nnext\n"
-  expect last_answer(first_year + "mint 12 0\n", "recall old")
-    == "The mint takes in 1,772 pennies, and gives back 1,772 of this year's. "
-      + "Another 3,167 pennies can't be found, and the gardens look freshly dug."
-  expect last_answer(first_year + "mint 24 0\n", "recall old")
-    == "The mint takes in 3,353 pennies, and gives back 3,353 of this year's. "
-      + "Another 1,586 pennies can't be found, and the gardens look freshly dug."
-  expect last_answer(first_year + "mint 24 0\n", "recall y1")
-    == "The mint takes in 225 pennies, and gives back 225 of this year's."
+  expect answers("recall old\n", after: usual_year(18) + "mint 12 0\n").starts_with("""
+    The mint takes in 1,772 pennies, and gives back 1,772 of this year's. Another
+    3,167 pennies can't be found, and the gardens look freshly dug.
+      (Treasury 1,233d, bullion 23,670 grains.)
+    """)
+  expect answers("recall old\n", after: usual_year(18) + "mint 24 0\n").starts_with("""
+    The mint takes in 3,353 pennies, and gives back 3,353 of this year's. Another
+    1,586 pennies can't be found, and the gardens look freshly dug.
+      (Treasury 1,233d, bullion 2,406 grains.)
+    """)
+  expect answers("recall y1\n", after: usual_year(18) + "mint 24 0\n").starts_with("""
+    The mint takes in 225 pennies, and gives back 225 of this year's.
+      (Treasury 1,233d, bullion 1,056 grains.)
+    """)
 }
 
 test "a recall that buries nothing tells of old hoards, and of no digging" with scenarios {
-  years = "melt all\nmint 20\npay\nrepair\nnext\n".repeat(5)
-  expect last_answer(years + "mint 20 0\n", "recall y4")
-    == "The mint takes in 623 pennies, and gives back 623 of this year's. "
-      + "Another 52 pennies can't be found."
+  years = usual_year(20).repeat(5)
+  expect answers("recall y4\n", after: years + "mint 20 0\n").starts_with("""
+    The mint takes in 623 pennies, and gives back 623 of this year's. Another 52
+    pennies can't be found.
+      (Treasury 1,337d, bullion 2,404 grains.)
+    """)
 }
 
 test "a sum may end in .0, .00 or .50, and a halfpenny needs no pence" with scenarios {
@@ -478,15 +475,25 @@ const awkward_change =
   "mint 21\nproclaim y1 1.5\npay\nrepair\nnext\n" + "mint 7 55\nmelt y1 256\nmelt old 762\n"
 
 test "a build that stops short says to build again" with scenarios {
-  expect last_answer(awkward_change, each("build", "build all"))
-    == "The masons lay 2 courses for 129d, making 2. Type build again to lay more."
-  expect last_answer(awkward_change + "build\n", "build")
-    == "The masons lay 1 course for 65d, making 3."
+  expect answers(each("build\n", "build all\n"), after: awkward_change) == """
+    The masons lay 2 courses for 129d, making 2. Type build again to lay more.
+      (Treasury 65d, bullion 25,682 grains.)
+    """
+  expect answers("build\n", after: awkward_change + "build\n") == """
+    The masons lay 1 course for 65d, making 3.
+      (Treasury 0d, bullion 25,682 grains.)
+    """
 }
 
 test "a build that did all it could, or just what was asked, doesn't say so" with scenarios {
-  expect last_answer("melt old 750\n", "build") == "The masons lay 2 courses for 120d, making 2."
-  expect last_answer(awkward_change, "build 2") == "The masons lay 2 courses for 129d, making 2."
+  expect answers("build\n", after: "melt old 750\n") == """
+    The masons lay 2 courses for 120d, making 2.
+      (Treasury 30d, bullion 27,600 grains.)
+    """
+  expect answers("build 2\n", after: awkward_change) == """
+    The masons lay 2 courses for 129d, making 2.
+      (Treasury 65d, bullion 25,682 grains.)
+    """
 }
 
 test "an order for more than there is gets told how much there is" with scenarios {
@@ -503,11 +510,10 @@ test "an order for more than there is gets told how much there is" with scenario
 }
 
 test "a sound roof needs no masons" with scenarios {
-  expect last_answer("mint 4 1200\nrepair\n", "repair") == "The roof doesn't leak."
+  expect answers("repair\n", after: "mint 4 1200\nrepair\n") == "The roof doesn't leak."
 }
 
-test "a king is told what a recall needs: dies, an older issue and coins to call in"
-    with scenarios {
+test "a recall that lacks dies, an older issue or coins to call in says so" with scenarios {
   expect answers("recall old\nmint 12 0\nrecall y1\n") == """
     A recall is paid in this year's pennies, so mint first. To cut the dies alone,
     mint no coins: mint 22 0
@@ -515,13 +521,16 @@ test "a king is told what a recall needs: dies, an older issue and coins to call
       (Treasury 900d, bullion 9,600 grains.)
     This year's pennies are what a recall is paid in. Name an older issue.
     """
-  expect last_answer("mint 12 0\nrecall old\n", "recall old") == "Nobody will admit to having any."
+  expect answers("recall old\n", after: "mint 12 0\nrecall old\n")
+    == "Nobody will admit to having any."
 }
 
 test "a king is told how much bullion it would take to recall a cried-up coin" with scenarios {
-  expect last_answer("mint 18 0\n", "proclaim old 1.5")
-    == "The heralds cry the old penny at 1.5d. It still holds 24 grains."
-  expect last_answer("mint 18 0\nproclaim old 1.5\n", "recall old")
+  expect answers("proclaim old 1.5\n", after: "mint 18 0\n").starts_with("""
+    The heralds cry the old penny at 1.5d. It still holds 24 grains.
+      (Treasury 1,350d, bullion 9,600 grains.)
+    """)
+  expect answers("recall old\n", after: "mint 18 0\nproclaim old 1.5\n")
     == "To replace those coins, the mint needs another 5,100 grains of bullion."
 }
 
@@ -556,14 +565,15 @@ test "the merchants send for the king's cousin if they're the angriest" with sce
 }
 
 test "a debaser whose last recall angers the people is Coppernose" with scenarios {
-  expect debasers_epitaph("mint 12\nrecall y14").contains(
-    "Osric Coppernose. They give you 23 of 40 for the coin, 12 of 15 for the roof, "
-      + "9 of 15 for the peace and 0 of 30 for the cathedral: 44 in all."
-  )
+  expect unwrapped(answers("melt all\nmint 12\nrecall y14\nnext\n", after: debasing_years))
+    .contains(
+      "Osric Coppernose. They give you 23 of 40 for the coin, 12 of 15 for the roof, "
+        + "9 of 15 for the peace and 0 of 30 for the cathedral: 44 in all."
+    )
 }
 
 test "a debaser who neglects only the roof is the Forgiven" with scenarios {
-  years = "melt all\nmint 16\npay\nrepair\nnext\n".repeat(12)
+  years = usual_year(16).repeat(12)
   expect unwrapped(answers(years + "melt all\nmint 16\npay\nnext\n".repeat(3))).contains(
     "Osric the Forgiven. They give you 27 of 40 for the coin, 9 of 15 for the roof, "
       + "13 of 15 for the peace and 0 of 30 for the cathedral: 49 in all."
@@ -571,13 +581,11 @@ test "a debaser who neglects only the roof is the Forgiven" with scenarios {
 }
 
 test "a king is told how few courses the cathedral lacks, and when it lacks none" with scenarios {
-  years = "melt all\nmint 18\npay\nrepair\nbuild\nnext\n".repeat(13)
-  last_year = "melt all\nmint 18\npay\nrepair\nbuild 3\nbuild\nbuild\n"
-  expect answers(bad_issue + "next\n" + years + last_year).ends_with("""
+  expect answers("build 3\nbuild\nbuild\n", after: spire_years(14) + usual_orders(18)) == """
     The cathedral lacks only 2 courses.
     The masons lay 2 courses for 148d, making 30. The spire is finished, and with
     it the cathedral.
       (Treasury 718d, bullion 0 grains.)
     The cathedral is finished, and there's nothing more to build.
-    """)
+    """
 }
