@@ -3,7 +3,7 @@ import server/scenarios { run_command }
 import ./helpers { is_readable, unwrapped }
 
 // Returns all that a game prints when these lines are typed.
-fn play(input: Str, seed: u32 = 29) -> Text {
+pub fn play(input: Str, seed: u32 = 29) -> Text {
   var output = ""
   scenarios.run(main, autostart: false, () => {
     run = run_command("--seed {seed}", input: input)
@@ -15,42 +15,44 @@ fn play(input: Str, seed: u32 = 29) -> Text {
 }
 
 // Returns just what reign 29 prints for these orders, when they come after some others.
-fn answers(orders: Str, after: Str = "") -> Text {
+pub fn answers(orders: Str, after: Str = "") -> Text {
   whole = play(after + orders)
   (whole.strip_prefix(play(after)) else panic("the reign went another way")).trim_end()
 }
 
 // The figure in one column after a label, on each line that starts with that label.
-fn figures_shown(output: Str, label: Str, column: Size = 0) -> List<Int> {
+pub fn figures_shown(output: Str, label: Str, column: Size = 0) -> List<Int> {
   rows = output.lines().filter_map(line => line.strip_prefix(label))
   rows.filter_map(row => (try row.words().get(column)).to_int())
 }
 
-fn anger_shown(output: Str, estate: Str) -> List<Int> { figures_shown(output, estate, column: 1) }
+pub fn anger_shown(output: Str, estate: Str) -> List<Int> {
+  figures_shown(output, estate, column: 1)
+}
 
 // A year's account, each time that it was printed.
-fn accounts_shown(output: Str, year: Int) -> List<Text> {
+pub fn accounts_shown(output: Str, year: Int) -> List<Text> {
   pieces = output.split_text("The account for year {year},").list()
   pieces[1..].map(piece => "{piece.cut_text("\n\n").0.trim_end()}")
 }
 
 // The king recoins his treasury, pays the soldiers and mends what he can.
-fn usual_orders(grains: Int) -> Text { "melt all\nmint {grains}\npay\nrepair\n" }
+pub fn usual_orders(grains: Int) -> Text { "melt all\nmint {grains}\npay\nrepair\n" }
 
-fn usual_year(grains: Int) -> Text { usual_orders(grains) + "next\n" }
+pub fn usual_year(grains: Int) -> Text { usual_orders(grains) + "next\n" }
 
 // First orders that buy a sound roof with one bad issue.
-const bad_issue = "mint 4 1200\nrepair\npay\n"
+pub const bad_issue = "mint 4 1200\nrepair\npay\n"
 
-const building_year = "melt all\nmint 20\nbuild\npay\nrepair\nnext\n"
+pub const building_year = "melt all\nmint 20\nbuild\npay\nrepair\nnext\n"
 
 // The first years of a king who builds in every one.
-fn building_years(count: Size) -> Text {
+pub fn building_years(count: Size) -> Text {
   bad_issue + "build\nnext\n" + building_year.repeat(count - 1)
 }
 
 // The first years of a king who builds with what's left over, and has a spire after fifteen.
-fn spire_years(count: Size) -> Text {
+pub fn spire_years(count: Size) -> Text {
   bad_issue + "next\n" + (usual_orders(18) + "build\nnext\n").repeat(count - 1)
 }
 
@@ -88,19 +90,6 @@ test "the game stops when the reign does" with scenarios {
   expect output.contains("The soldiers mutiny") and not output.contains("You melt")
 }
 
-test "a coin's proclaimed value, real silver and reputation are three things" with scenarios {
-  expect play("mint 16\nproclaim y1 1.5\ncoins\n").contains("""
-    Issue  Value  Really  Farmers  Merchants  Soldiers
-    old       1d      24     24.0       24.0      24.0
-    y1      1.5d      16     24.0       20.0      22.0
-    """)
-}
-
-test "the treasury shows a coin's value once it's been proclaimed" with scenarios {
-  expect play("mint 16\nproclaim y1 1.5\nlook\n")
-    .contains("Treasury: 1,800d, as 900 old (24gr), 600 y1 (16gr at 1.5d).")
-}
-
 test "a whole reign fits in 80 columns, and the seed replays it" with scenarios {
   years = List.filled_by(15, year => usual_year(20 - (year + 1) / 2))
   input = "help\n" + years.join("coins\nfollow old\n")
@@ -108,10 +97,6 @@ test "a whole reign fits in 80 columns, and the seed replays it" with scenarios 
   expect output.contains("You die in your bed")
   expect is_readable(output)
   expect output == play(input, seed: 1)
-}
-
-test "the people's reaction to a recall is shown at once" with scenarios {
-  expect play("mint 12 0\nrecall old\n").contains("35  grumbling (recall +35)")
 }
 
 test "last year's account reads the same after this year's orders" with scenarios {
@@ -175,44 +160,6 @@ test "all in place of grains, an issue or a coin's value changes nothing" with s
   mistakes: List<commands.Mistake> = [:grains, :issue, :pence]
   advice = mistakes.map(mistake => mistake.advice).join("\n")
   expect output.ends_with("{advice}\n{court.situation(Realm.new(29))}\n")
-}
-
-test "three courses may be laid in a year, over all its orders" with scenarios {
-  expect answers("build 4\nbuild 0\nbuild 2\nbuild 2\nbuild all\nbuild\n") == """
-    The masons can lay only 3 more courses this year.
-    An order to build is for at least one course.
-    The masons lay 2 courses for 120d, making 2.
-      (Treasury 780d, bullion 9,600 grains.)
-    The masons can lay only 1 more course this year.
-    The masons lay 1 course for 60d, making 3.
-      (Treasury 720d, bullion 9,600 grains.)
-    The masons have laid their 3 courses for this year.
-    """
-}
-
-test "a short treasury builds what it can" with scenarios {
-  expect answers("pay 790\nbuild 2\nbuild\nbuild\n").ends_with("""
-      (Treasury 110d, bullion 9,600 grains.)
-    That takes 120d, which is more than the treasury holds.
-    The masons lay 1 course for 60d, making 1.
-      (Treasury 50d, bullion 9,600 grains.)
-    That takes 60d, which is more than the treasury holds.
-    """)
-}
-
-test "neither estate gives change for a course" with scenarios {
-  expect answers("proclaim old 1.5\nbuild 1\n").ends_with("""
-    The masons lay 1 course for 61.5d, making 1.
-      (Treasury 1,288.5d, bullion 9,600 grains.)
-    """)
-}
-
-test "a course is refused whole if paying the farmers leaves the merchants short" with scenarios {
-  orders = "proclaim old 1.5\nmelt old 860\n"
-  refusal = "The farmers give no change, so the merchants would get only 39d of their 40d.\n"
-  output = answers(orders + "build\nlook\nnext\n")
-  expect output.contains("(Treasury 60d, bullion 30,240 grains.)\n{refusal}")
-  expect output.replace(refusal, "") == answers(orders + "look\nnext\n")
 }
 
 test "neglected work keeps through the drought, and then falls back to the choir" with scenarios {
@@ -280,126 +227,9 @@ test "a thinner penny finishes the spire, and scores 86" with scenarios {
   expect is_readable(output)
 }
 
-test "a slip at the mint is put right, and leaves no mark on the account" with scenarios {
-  output = answers("melt all\nmint 2\nmint 18\nremint 18\npay\nrepair\nnext\nremint 20\n")
-  expect output.contains("""
-    The mint strikes 15,600 pennies of 2 grains.
-      (Treasury 15,600d, bullion 0 grains.)
-    This year's dies are already cut for 2 grains. To melt this year's pennies and
-    start afresh, type remint in place of mint.
-    The mint melts 15,600 pennies, and strikes 1,733 pennies of 18 grains.
-      (Treasury 1,733d, bullion 6 grains.)
-    """)
-  expect output.contains("""
-    old      -900       .    1394    .     561   600      .   3545   1394     961
-    y1       1733    1200       .    .     275     .   1233    225      .     275
-    Silver in grains: 144,780 coin + 2,406 bullion + 92,814 exported = 240,000.
-    """)
-  expect output.ends_with("No dies have been cut this year, so there's nothing to remint.")
-}
-
-test "a remint needs dies that are cut for other silver" with scenarios {
-  expect answers("remint 20\nmint 20\nremint 20\n") == """
-    No dies have been cut this year, so there's nothing to remint.
-    The mint strikes 480 pennies of 20 grains.
-      (Treasury 1,380d, bullion 0 grains.)
-    This year's dies are already cut for 20 grains.
-    """
-
-  mistakes: List<commands.Mistake> = [:grains, :grains, :grains, :amount]
-  expect answers("mint 20\nremint\nremint 0\nremint 25\nremint 18 many\n")
-    .ends_with(mistakes.map(mistake => mistake.advice).join("\n"))
-}
-
-test "a remint counts the silver that it melts, and later orders use its dies" with scenarios {
-  expect answers("mint 24\nremint 12 801\nremint 12 500\nmint 24\nmint 12\nremint 16 0\n") == """
-    The mint strikes 400 pennies of 24 grains.
-      (Treasury 1,300d, bullion 0 grains.)
-    Even with this year's issue melted, there's silver for only 800 pennies.
-    The mint melts 400 pennies, and strikes 500 pennies of 12 grains.
-      (Treasury 1,400d, bullion 3,600 grains.)
-    This year's dies are already cut for 12 grains. To melt this year's pennies
-    and start afresh, type remint in place of mint.
-    The mint strikes 300 pennies of 12 grains.
-      (Treasury 1,700d, bullion 0 grains.)
-    The mint melts 800 pennies, and strikes none. The dies are cut for 16 grains.
-      (Treasury 900d, bullion 9,600 grains.)
-    """
-}
-
-test "people take a reminted penny for a new one" with scenarios {
-  output = answers("mint 4\ncoins\nremint 22 all\ncoins\n")
-  expect output.contains("""
-    y1        1d       4     12.0        8.0      10.0
-    The mint melts 2,400 pennies, and strikes 436 pennies of 22 grains.
-      (Treasury 1,336d, bullion 8 grains.)
-    """)
-  expect output.ends_with("""
-    old       1d      24     24.0       24.0      24.0
-    y1        1d      22     24.0       24.0      24.0
-    """)
-}
-
-test "a proclamation outlasts a remint" with scenarios {
-  expect answers("mint 20\nproclaim y1 1.5\nremint 16\nproclaim old 1.5\n").ends_with("""
-    The mint melts 480 pennies, and strikes 600 pennies of 16 grains.
-      (Treasury 1,800d, bullion 0 grains.)
-    The heralds are hoarse. There's one proclamation a year.
-    """)
-}
-
-test "a remint leaves older issues alone" with scenarios {
-  output = answers(usual_year(18) + "mint 24\nremint 12\nlook\ncoins\n")
-  expect output.contains("The mint strikes 100 pennies of 24 grains.")
-  expect output.contains("melts 100 pennies, and strikes 200 pennies of 12 grains.")
-  expect output.contains("Treasury: 1,433d, as 1,233 y1 (18gr), 200 y2 (12gr).\nBullion: 6 grains.")
-  expect output.ends_with("y2        1d      12     20.0       16.0      18.0")
-}
-
-test "a slip that's reminted to no coins has no line in the account" with scenarios {
-  rest = "next\nfollow y1\ncoins\n"
-  mended =
-    answers("mint 2\nremint 20 0\n" + rest).cut_text("The account").1 else panic("no account")
-  expect answers("mint 20 0\n" + rest).ends_with(mended)
-}
-
-test "it's too late to remint once a penny has been paid out, in any way" with scenarios {
-  (order, spent) = each(
-    ("pay 1", "1 penny"),
-    ("pay 1\nmelt all", "1 penny"),
-    ("repair 1", "100 pennies"),
-    ("build 1", "60 pennies"),
-    ("recall old", "2,450 pennies"),
-  )
-
-  expect unwrapped(answers("remint 24\n", after: "mint 12\n{order}\n"))
-    == "It's too late to recut the dies. You've paid out {spent} of this year's issue, "
-      + "and a coin keeps the silver that it was struck with."
-}
-
-test "paying in older coins doesn't stand in the way of a remint" with scenarios {
-  expect answers("mint 24\nproclaim old 2\npay\nremint 12\n").contains("melts 400 pennies")
-}
-
-test "a refused mint points to remint only where that would be obeyed" with scenarios {
-  expect answers("mint 24\nmint 12 800\n").contains("remint")
-  expect answers(each("mint 24\nmint 12 801\n", "mint 24\npay 1\nmint 12\n"))
-    .ends_with("This year's dies are already cut for 24 grains.")
-}
-
 test "a number alone names no issue, and nor does y0" with scenarios {
   order = each("melt 0", "melt y0", "melt 0 5", "proclaim 0 2", "recall 0", "follow 0")
   expect answers("{order}\nlook\n") == "{commands.Mistake.issue.advice}\n{answers("look\n")}"
-}
-
-test "melt 1 melts nothing, and melt y1 1 melts one penny" with scenarios {
-  expect answers("melt all\nmint 18\nmelt 1\nmelt y1 1\nmelt y20\n").ends_with("""
-      (Treasury 1,733d, bullion 6 grains.)
-    Name an issue as the account does, such as old or y3.
-    You melt 1 penny down to 18 grains.
-      (Treasury 1,732d, bullion 24 grains.)
-    No such issue was ever struck.
-    """)
 }
 
 // Every year but the last, in pennies of 16 grains.
@@ -429,32 +259,6 @@ test "halfpennies of 12 grains count as honest money" with scenarios {
   expect text.ends_with("and leave 18.8.")
 }
 
-test "a recall counts the coins that were buried in earlier years" with scenarios {
-  expect answers("recall old\n", after: usual_year(18) + "mint 12 0\n").starts_with("""
-    The mint takes in 1,772 pennies, and gives back 1,772 of this year's. Another
-    3,167 pennies can't be found, and the gardens look freshly dug.
-      (Treasury 1,233d, bullion 23,670 grains.)
-    """)
-  expect answers("recall old\n", after: usual_year(18) + "mint 24 0\n").starts_with("""
-    The mint takes in 3,353 pennies, and gives back 3,353 of this year's. Another
-    1,586 pennies can't be found, and the gardens look freshly dug.
-      (Treasury 1,233d, bullion 2,406 grains.)
-    """)
-  expect answers("recall y1\n", after: usual_year(18) + "mint 24 0\n").starts_with("""
-    The mint takes in 225 pennies, and gives back 225 of this year's.
-      (Treasury 1,233d, bullion 1,056 grains.)
-    """)
-}
-
-test "a recall that buries nothing tells of old hoards, and of no digging" with scenarios {
-  years = usual_year(20).repeat(5)
-  expect answers("recall y4\n", after: years + "mint 20 0\n").starts_with("""
-    The mint takes in 623 pennies, and gives back 623 of this year's. Another 52
-    pennies can't be found.
-      (Treasury 1,337d, bullion 2,404 grains.)
-    """)
-}
-
 test "a sum may end in .0, .00 or .50, and a halfpenny needs no pence" with scenarios {
   output = answers("pay 2.0\npay 1.50\npay .5\npay 10.00d\nproclaim old 1.50\n")
   owed = output.lines().filter_map(line => line.cut_text("and are owed ").1)
@@ -470,32 +274,6 @@ test "other fractions are mistakes, and so is any fraction of a grain or a leak"
   expect answers("repair 1.0\n") == commands.Mistake.amount.advice
 }
 
-// These orders leave the price of three courses, in coins that won't pay for all three at once.
-const awkward_change =
-  "mint 21\nproclaim y1 1.5\npay\nrepair\nnext\n" + "mint 7 55\nmelt y1 256\nmelt old 762\n"
-
-test "a build that stops short says to build again" with scenarios {
-  expect answers(each("build\n", "build all\n"), after: awkward_change) == """
-    The masons lay 2 courses for 129d, making 2. Type build again to lay more.
-      (Treasury 65d, bullion 25,682 grains.)
-    """
-  expect answers("build\n", after: awkward_change + "build\n") == """
-    The masons lay 1 course for 65d, making 3.
-      (Treasury 0d, bullion 25,682 grains.)
-    """
-}
-
-test "a build that did all it could, or just what was asked, doesn't say so" with scenarios {
-  expect answers("build\n", after: "melt old 750\n") == """
-    The masons lay 2 courses for 120d, making 2.
-      (Treasury 30d, bullion 27,600 grains.)
-    """
-  expect answers("build 2\n", after: awkward_change) == """
-    The masons lay 2 courses for 129d, making 2.
-      (Treasury 65d, bullion 25,682 grains.)
-    """
-}
-
 test "an order for more than there is gets told how much there is" with scenarios {
   expect answers("mint 24 401\npay 901\nrepair 12\nproclaim old 1\npay\npay\nmelt all\n") == """
     There's only bullion for 400 pennies.
@@ -507,31 +285,6 @@ test "an order for more than there is gets told how much there is" with scenario
     The soldiers are paid up.
     The treasury has no such coins to melt.
     """
-}
-
-test "a sound roof needs no masons" with scenarios {
-  expect answers("repair\n", after: "mint 4 1200\nrepair\n") == "The roof doesn't leak."
-}
-
-test "a recall that lacks dies, an older issue or coins to call in says so" with scenarios {
-  expect answers("recall old\nmint 12 0\nrecall y1\n") == """
-    A recall is paid in this year's pennies, so mint first. To cut the dies alone,
-    mint no coins: mint 22 0
-    The dies are cut for 12 grains, but nothing is struck.
-      (Treasury 900d, bullion 9,600 grains.)
-    This year's pennies are what a recall is paid in. Name an older issue.
-    """
-  expect answers("recall old\n", after: "mint 12 0\nrecall old\n")
-    == "Nobody will admit to having any."
-}
-
-test "a king is told how much bullion it would take to recall a cried-up coin" with scenarios {
-  expect answers("proclaim old 1.5\n", after: "mint 18 0\n").starts_with("""
-    The heralds cry the old penny at 1.5d. It still holds 24 grains.
-      (Treasury 1,350d, bullion 9,600 grains.)
-    """)
-  expect answers("recall old\n", after: "mint 18 0\nproclaim old 1.5\n")
-    == "To replace those coins, the mint needs another 5,100 grains of bullion."
 }
 
 test "? prints just what help does" with scenarios {
@@ -578,14 +331,4 @@ test "a debaser who neglects only the roof is the Forgiven" with scenarios {
     "Osric the Forgiven. They give you 27 of 40 for the coin, 9 of 15 for the roof, "
       + "13 of 15 for the peace and 0 of 30 for the cathedral: 49 in all."
   )
-}
-
-test "a king is told how few courses the cathedral lacks, and when it lacks none" with scenarios {
-  expect answers("build 3\nbuild\nbuild\n", after: spire_years(14) + usual_orders(18)) == """
-    The cathedral lacks only 2 courses.
-    The masons lay 2 courses for 148d, making 30. The spire is finished, and with
-    it the cathedral.
-      (Treasury 718d, bullion 0 grains.)
-    The cathedral is finished, and there's nothing more to build.
-    """
 }

@@ -1,6 +1,8 @@
+import server/scenarios
 import ../cathedral { Part }
 import ../crown { obey }
 import ../helpers { realm_with_courses }
+import ../main { answers, spire_years, usual_orders }
 
 test "each estate's price for one course is rounded down, and what it's paid is takings" {
   var realm = Realm.new(1)
@@ -46,4 +48,78 @@ test "the spire ends the work" {
   expect obey(edit realm, :build(none)) == :built(2, 240, :spire, false)
   expect obey(edit realm, :build(none)) fails :build(:past_the_spire(0))
   expect obey(edit realm, :build(1)) fails :build(:past_the_spire(0))
+}
+
+test "three courses may be laid in a year, over all its orders" with scenarios {
+  expect answers("build 4\nbuild 0\nbuild 2\nbuild 2\nbuild all\nbuild\n") == """
+    The masons can lay only 3 more courses this year.
+    An order to build is for at least one course.
+    The masons lay 2 courses for 120d, making 2.
+      (Treasury 780d, bullion 9,600 grains.)
+    The masons can lay only 1 more course this year.
+    The masons lay 1 course for 60d, making 3.
+      (Treasury 720d, bullion 9,600 grains.)
+    The masons have laid their 3 courses for this year.
+    """
+}
+
+test "a short treasury builds what it can" with scenarios {
+  expect answers("pay 790\nbuild 2\nbuild\nbuild\n").ends_with("""
+      (Treasury 110d, bullion 9,600 grains.)
+    That takes 120d, which is more than the treasury holds.
+    The masons lay 1 course for 60d, making 1.
+      (Treasury 50d, bullion 9,600 grains.)
+    That takes 60d, which is more than the treasury holds.
+    """)
+}
+
+test "neither estate gives change for a course" with scenarios {
+  expect answers("proclaim old 1.5\nbuild 1\n").ends_with("""
+    The masons lay 1 course for 61.5d, making 1.
+      (Treasury 1,288.5d, bullion 9,600 grains.)
+    """)
+}
+
+test "a course is refused whole if paying the farmers leaves the merchants short" with scenarios {
+  orders = "proclaim old 1.5\nmelt old 860\n"
+  refusal = "The farmers give no change, so the merchants would get only 39d of their 40d.\n"
+  output = answers(orders + "build\nlook\nnext\n")
+  expect output.contains("(Treasury 60d, bullion 30,240 grains.)\n{refusal}")
+  expect output.replace(refusal, "") == answers(orders + "look\nnext\n")
+}
+
+test "a king is told how few courses the cathedral lacks, and when it lacks none" with scenarios {
+  expect answers("build 3\nbuild\nbuild\n", after: spire_years(14) + usual_orders(18)) == """
+    The cathedral lacks only 2 courses.
+    The masons lay 2 courses for 148d, making 30. The spire is finished, and with
+    it the cathedral.
+      (Treasury 718d, bullion 0 grains.)
+    The cathedral is finished, and there's nothing more to build.
+    """
+}
+
+// These orders leave the price of three courses, in coins that won't pay for all three at once.
+const awkward_change =
+  "mint 21\nproclaim y1 1.5\npay\nrepair\nnext\n" + "mint 7 55\nmelt y1 256\nmelt old 762\n"
+
+test "a build that stops short says to build again" with scenarios {
+  expect answers(each("build\n", "build all\n"), after: awkward_change) == """
+    The masons lay 2 courses for 129d, making 2. Type build again to lay more.
+      (Treasury 65d, bullion 25,682 grains.)
+    """
+  expect answers("build\n", after: awkward_change + "build\n") == """
+    The masons lay 1 course for 65d, making 3.
+      (Treasury 0d, bullion 25,682 grains.)
+    """
+}
+
+test "a build that did all it could, or just what was asked, doesn't say so" with scenarios {
+  expect answers("build\n", after: "melt old 750\n") == """
+    The masons lay 2 courses for 120d, making 2.
+      (Treasury 30d, bullion 27,600 grains.)
+    """
+  expect answers("build 2\n", after: awkward_change) == """
+    The masons lay 2 courses for 129d, making 2.
+      (Treasury 65d, bullion 25,682 grains.)
+    """
 }

@@ -1,4 +1,6 @@
+import server/scenarios
 import ../crown { obey }
+import ../main { answers, play, usual_year }
 
 test "a recall into thinner coin profits the crown, and drives half the old coin underground" {
   var realm = Realm.new(1)
@@ -85,4 +87,55 @@ test "the bailiffs anger nobody from whom they get nothing" {
   _ = obey(edit realm, :mint(12, 0))
   expect obey(edit realm, :recall(0)) == :recalled(2250, 2250, 2650, true)
   expect realm.folk(:soldiers).anger == 0
+}
+
+test "the people's reaction to a recall is shown at once" with scenarios {
+  expect play("mint 12 0\nrecall old\n").contains("35  grumbling (recall +35)")
+}
+
+test "a recall counts the coins that were buried in earlier years" with scenarios {
+  expect answers("recall old\n", after: usual_year(18) + "mint 12 0\n").starts_with("""
+    The mint takes in 1,772 pennies, and gives back 1,772 of this year's. Another
+    3,167 pennies can't be found, and the gardens look freshly dug.
+      (Treasury 1,233d, bullion 23,670 grains.)
+    """)
+  expect answers("recall old\n", after: usual_year(18) + "mint 24 0\n").starts_with("""
+    The mint takes in 3,353 pennies, and gives back 3,353 of this year's. Another
+    1,586 pennies can't be found, and the gardens look freshly dug.
+      (Treasury 1,233d, bullion 2,406 grains.)
+    """)
+  expect answers("recall y1\n", after: usual_year(18) + "mint 24 0\n").starts_with("""
+    The mint takes in 225 pennies, and gives back 225 of this year's.
+      (Treasury 1,233d, bullion 1,056 grains.)
+    """)
+}
+
+test "a recall that buries nothing tells of old hoards, and of no digging" with scenarios {
+  years = usual_year(20).repeat(5)
+  expect answers("recall y4\n", after: years + "mint 20 0\n").starts_with("""
+    The mint takes in 623 pennies, and gives back 623 of this year's. Another 52
+    pennies can't be found.
+      (Treasury 1,337d, bullion 2,404 grains.)
+    """)
+}
+
+test "a recall that lacks dies, an older issue or coins to call in says so" with scenarios {
+  expect answers("recall old\nmint 12 0\nrecall y1\n") == """
+    A recall is paid in this year's pennies, so mint first. To cut the dies alone,
+    mint no coins: mint 22 0
+    The dies are cut for 12 grains, but nothing is struck.
+      (Treasury 900d, bullion 9,600 grains.)
+    This year's pennies are what a recall is paid in. Name an older issue.
+    """
+  expect answers("recall old\n", after: "mint 12 0\nrecall old\n")
+    == "Nobody will admit to having any."
+}
+
+test "a king is told how much bullion it would take to recall a cried-up coin" with scenarios {
+  expect answers("proclaim old 1.5\n", after: "mint 18 0\n").starts_with("""
+    The heralds cry the old penny at 1.5d. It still holds 24 grains.
+      (Treasury 1,350d, bullion 9,600 grains.)
+    """)
+  expect answers("recall old\n", after: "mint 18 0\nproclaim old 1.5\n")
+    == "To replace those coins, the mint needs another 5,100 grains of bullion."
 }
