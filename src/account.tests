@@ -1,4 +1,6 @@
+import server/scenarios
 import ./helpers { unwrapped }
+import ./main { play }
 
 // 1,000 pennies are struck, and some of them go everywhere.
 fn travelled() -> Coinage {
@@ -46,4 +48,18 @@ test "the remarks compare the taxes with the hoards" {
   expect unwrapped(remarks(draw_up(money, 4)))
     == "The taxes came as 21 pennies, averaging 12.0 grains. Under the floorboards: 260 pennies, averaging 18.0."
   expect remarks([]) == "No taxes came in."
+}
+
+test "each year ends with an account, and an issue can be followed through them" with scenarios {
+  output = play("account\nmint 18\nfollow y1\npay\nnext\nnext\nfollow y1\nfollow y2\n")
+  expect output.contains("The first account is drawn up when this year ends.")
+  expect output.contains("No account has mentioned that issue yet.")
+  expect output.contains("The account for year 2") and output.count("= 240,000.") == 2
+  expect output.contains("The travels of the y1 pennies:")
+  expect output.contains("No such issue was ever struck.")
+}
+
+test "last year's account reads the same after this year's orders" with scenarios {
+  output = play("pay\nnext\nmelt all\naccount\n")
+  expect output.count("136,896 coin + 12,000 bullion + 91,104 exported") == 2
 }

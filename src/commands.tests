@@ -1,3 +1,8 @@
+import server/scenarios
+import ./main { answers, play }
+import ./court
+import ./realm
+
 test "orders are read in any case, with any spacing" {
   expect parse("mint 18") == :order(:mint(18, none))
   expect parse("  MINT   1\t1,200 ") == :order(:mint(1, 1200))
@@ -167,4 +172,44 @@ test "grains, coins, leaks and courses take no fraction" {
   for order in ["mint 9", "remint 9", "melt old", "repair", "build"] {
     expect parse("{order} {word}") fails :amount
   }
+}
+
+test "all does as much as can be done, and is refused as the bare order is" with scenarios {
+  output = play("mint 20 all\npay all\nrepair all\nmelt old all\nrepair all\n")
+  expect output.contains("The mint strikes 480 pennies of 20 grains.")
+  expect output.contains("The soldiers take 900d")
+  expect output.contains("The masons mend 4 leaks for 400d, leaving 7.")
+  expect output.contains("You melt 80 pennies down to 1,920 grains.")
+  expect output.ends_with("That takes 100d, which is more than the treasury holds.\n")
+  expect output == play("mint 20\npay\nrepair\nmelt old\nrepair\n")
+}
+
+test "all in place of grains, an issue or a coin's value changes nothing" with scenarios {
+  output = play("mint all\nrecall all\nproclaim old all\nlook\n")
+  mistakes: List<Mistake> = [:grains, :issue, :pence]
+  advice = mistakes.map(mistake => mistake.advice).join("\n")
+  expect output.ends_with("{advice}\n{court.situation(realm.Realm.new(29))}\n")
+}
+
+test "a number alone names no issue, and nor does y0" with scenarios {
+  order = each("melt 0", "melt y0", "melt 0 5", "proclaim 0 2", "recall 0", "follow 0")
+  expect answers("{order}\nlook\n") == "{Mistake.issue.advice}\n{answers("look\n")}"
+}
+
+test "a sum may end in .0, .00 or .50, and a halfpenny needs no pence" with scenarios {
+  output = answers("pay 2.0\npay 1.50\npay .5\npay 10.00d\nproclaim old 1.50\n")
+  owed = output.lines().filter_map(line => line.cut_text("and are owed ").1)
+  expect owed == ["898d.", "896d.", "895d.", "885d."]
+  expect output.contains("(Treasury 1,327.5d,")
+  expect answers("proclaim old .5\n").starts_with("The heralds cry the old penny at 0.5d.")
+}
+
+test "other fractions are mistakes, and so is any fraction of a grain or a leak" with scenarios {
+  expect answers("pay {each("1.25", "1.05", "1.500", "2.", ".")}\n") == Mistake.pence.advice
+  expect answers("mint 20.0\n") == Mistake.grains.advice
+  expect answers("repair 1.0\n") == Mistake.amount.advice
+}
+
+test "? prints just what help does" with scenarios {
+  expect answers("?\n") == help_text and answers("help\n") == help_text
 }

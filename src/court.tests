@@ -1,5 +1,7 @@
+import server/scenarios
 import ./commands
 import ./helpers { is_readable, realm_with_courses, unwrapped }
+import ./main { answers, play }
 import ./opinion
 import ./realm { Grievance }
 
@@ -124,4 +126,22 @@ test "the introduction mentions the cathedral, and help gives its rules and the 
 
 test "help gives the order to remint, and says when it's too late" {
   expect commands.help_text.contains(each("remint GRAINS [COINS]", "until you've paid out any"))
+}
+
+test "an estate with many grievances still fits in 80 columns" with scenarios {
+  output = play("mint 12\npay 450\nnext\nmint 12\npay 900\nrecall old\nproclaim y2 0.5\n")
+  expect is_readable(output)
+}
+
+test "an order for more than there is gets told how much there is" with scenarios {
+  expect answers("mint 24 401\npay 901\nrepair 12\nproclaim old 1\npay\npay\nmelt all\n") == """
+    There's only bullion for 400 pennies.
+    The soldiers are owed only 900d.
+    The roof has only 11 leaks.
+    That issue already passes for 1d.
+    The soldiers take 900d, and are owed 0d.
+      (Treasury 0d, bullion 9,600 grains.)
+    The soldiers are paid up.
+    The treasury has no such coins to melt.
+    """
 }

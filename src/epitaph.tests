@@ -1,4 +1,6 @@
-import ./helpers { realm_with_courses, unwrapped }
+import server/scenarios
+import ./helpers { is_readable, realm_with_courses, unwrapped }
+import ./main { answers, bad_issue, figures_shown, play, spire_years, usual_orders, usual_year }
 
 test "a perfect reign scores 70 and one for each course, and only the spire makes a Builder" {
   courses = each(0..=30)
@@ -112,4 +114,68 @@ test "no coins are judged better than honest pennies of the same value" (
     // With 24 grains or more for each 1d, the points and the name are just those of honest pennies.
     if grains >= 12 * face { expect write(proclaimed, ending) == write(honest, ending) }
   }
+}
+
+test "fourteen honest years with no cathedral score 67" with scenarios {
+  years = usual_year(24).repeat(14)
+  expect unwrapped(play(bad_issue + "next\n" + years)).contains(
+    "Osric the Sterling. They give you 40 of 40 for the coin, 13 of 15 for the roof, "
+      + "14 of 15 for the peace and 0 of 30 for the cathedral: 67 in all."
+  )
+}
+
+test "a thinner penny finishes the spire, and scores 86" with scenarios {
+  output = play(spire_years(15))
+  last_year = output.cut_text("Year 15 of 15").1 else panic("the king fell")
+  expect figures_shown(last_year, "Cathedral:") == [28]
+    and last_year.contains("The masons lay 2 courses")
+  expect last_year.contains("making 30. The spire is finished")
+  expect unwrapped(last_year).contains(
+    "Osric the Builder. They give you 30 of 40 for the coin, 13 of 15 for the roof, "
+      + "13 of 15 for the peace and 30 of 30 for the cathedral: 86 in all."
+  )
+  expect is_readable(output)
+}
+
+// Every year but the last, in pennies of 16 grains.
+const debasing_years = usual_year(16).repeat(14)
+
+test "crying down honest pennies doesn't buy a debaser a good name" with scenarios {
+  text = unwrapped(answers("melt all\nmint 24\nproclaim y15 0.5\nnext\n", after: debasing_years))
+  expect text.contains("Osric the Artful. They give you 30 of 40 for the coin")
+  expect text.contains("53 in all.") and text.ends_with("and leave 18.0.")
+}
+
+test "a last honest issue helps a debaser, and so does crying down a bad one" with scenarios {
+  (orders, left, coin, score) = each(
+    ("melt all\nmint 24\nnext\n", "18.8", 31, 54),
+    (usual_orders(16) + "proclaim y14 0.5\nnext\n", "17.4", 29, 53),
+    (usual_year(16), "16.1", 26, 52),
+  )
+
+  text = unwrapped(answers(orders, after: debasing_years))
+  expect text.contains("{coin} of 40 for the coin") and text.contains("{score} in all.")
+  expect text.ends_with("and leave {left}.")
+}
+
+test "halfpennies of 12 grains count as honest money" with scenarios {
+  text = unwrapped(answers("melt all\nmint 12\nproclaim y15 0.5\nnext\n", after: debasing_years))
+  expect text.contains("31 of 40 for the coin") and text.contains("54 in all.")
+  expect text.ends_with("and leave 18.8.")
+}
+
+test "a debaser whose last recall angers the people is Coppernose" with scenarios {
+  expect unwrapped(answers("melt all\nmint 12\nrecall y14\nnext\n", after: debasing_years))
+    .contains(
+      "Osric Coppernose. They give you 23 of 40 for the coin, 12 of 15 for the roof, "
+        + "9 of 15 for the peace and 0 of 30 for the cathedral: 44 in all."
+    )
+}
+
+test "a debaser who neglects only the roof is the Forgiven" with scenarios {
+  years = usual_year(16).repeat(12)
+  expect unwrapped(answers(years + "melt all\nmint 16\npay\nnext\n".repeat(3))).contains(
+    "Osric the Forgiven. They give you 27 of 40 for the coin, 9 of 15 for the roof, "
+      + "13 of 15 for the peace and 0 of 30 for the cathedral: 49 in all."
+  )
 }

@@ -1,4 +1,6 @@
+import server/scenarios
 import ./helpers { realm_with_courses }
+import ./main { anger_shown, building_years, figures_shown, play }
 import ./year
 
 test "the choir brings the plate, and the shrine brings pilgrims too" {
@@ -68,4 +70,39 @@ test "pilgrims pay at proclaimed values whatever the prices, or bring all that's
   collect(edit realm, [])
   expect realm.offerings[0].summary() == "Nothing came from the plate."
   expect realm.offerings[1].summary() == sentence
+}
+
+// A year's account, each time that it was printed.
+fn accounts_shown(output: Str, year: Int) -> List<Text> {
+  pieces = output.split_text("The account for year {year},").list()
+  pieces[1..].map(piece => "{piece.cut_text("\n\n").0.trim_end()}")
+}
+
+test "the plate begins with the choir, and is empty while everyone is angry" with scenarios {
+  output = play(building_years(5))
+  expect figures_shown(output, "Cathedral:") == [0, 1, 4, 7, 10, 13]
+  expect not accounts_shown(output, 2)[0].contains("plate")
+  for year in [3, 4] {
+    expect accounts_shown(output, year)[0].ends_with("\nNothing came from the plate.")
+  }
+
+  expect anger_shown(output, "Merchants")[3..5] == [34, 28]
+  expect accounts_shown(output, 5)[0].contains("\nThe plate brought 27d,")
+  expect output.cut_text("Year 6 of 15").1?.contains("Treasury: 1,384d") == true
+}
+
+test "the shrine brings pilgrims that year, with the king's worst pennies" with scenarios {
+  output = play(building_years(6) + "melt all\naccount\n")
+  expect output.contains("making 16. The shrine is finished")
+  [first, again] = accounts_shown(output, 6) else panic("not printed twice")
+  expect first == again and first.contains("The taxes came as 1,313 pennies")
+  expect first.ends_with("""
+    The plate brought 24d, in coins averaging 20.0 grains.
+    The pilgrims brought 100d, in coins averaging 4.0 grains.
+    """)
+
+  row = first.lines().first_where(line => line.starts_with("y1 ")) else panic("no line for y1")
+  cells = row.words().list()
+  expect [2, 6, 7, 10].map(column => cells[column]) == ["13", "267", "113", "54"]
+  expect output.cut_text("Year 7 of 15").1?.contains("Treasury: 1,450d") == true
 }

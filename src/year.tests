@@ -1,6 +1,10 @@
+import server/scenarios
 import ./crown
 import ./fortune { Fortune }
-import ./helpers { cathedral_of, try_order }
+import ./helpers { cathedral_of, is_readable, try_order, unwrapped }
+import ./main {
+  anger_shown, answers, bad_issue, building_year, building_years, figures_shown, play, usual_year,
+}
 
 fn realm_where_every_year_is(fortune: Fortune) -> Realm {
   Realm { ..Realm.new(1), fortunes: List.filled(reign_years, fortune) }
@@ -153,4 +157,81 @@ test "nothing is refunded for a fallen course" {
   _ = pass(edit bare)
   _ = pass(edit neglected)
   expect neglected == bare
+}
+
+test "neglected work keeps through the drought, and then falls back to the choir" with scenarios {
+  output = play(building_years(3) + usual_year(20).repeat(4))
+  expect figures_shown(output, "Cathedral:") == [0, 1, 4, 7, 7, 6, 5, 5]
+  expect output.count("A course of the cathedral falls") == 2
+  expect output.contains("falls, leaving 6.\n\n===== Year 6 ")
+  expect output.contains("falls, leaving 5.\n\n===== Year 7 ")
+}
+
+test "a course falls even in the last year" with scenarios {
+  years = usual_year(20).repeat(12) + building_year + usual_year(20)
+  output = play(bad_issue + "next\n" + years)
+  expect output.contains("falls, leaving 2.") and output.contains("You die in your bed")
+  expect unwrapped(output).contains("and 2 of 30 for the cathedral")
+}
+
+// The three years before the drought, which leave 20 leaks.
+const until_drought =
+  "mint 24\npay\nrepair\nnext\nmint 24\npay\nnext\nmint 24\npay\nrepair 2\nnext\n"
+
+test "a roof with 20 leaks keeps through a drought, as the omen says" with scenarios {
+  output = play(until_drought + "pay\nnext\n")
+  expect output.contains("Year 4 of 15 =====\nDrought. The roof will keep")
+  expect figures_shown(output, "Roof:") == [11, 10, 14, 20, 20]
+  expect output.contains("Cheats will be found out.\nTreasury: 1,440d")
+}
+
+test "a drought leaves what the masons left, and leaks breed again the year after" with scenarios {
+  fallen = play(until_drought + "pay\nrepair 1\nnext\npay\nnext\n")
+  expect figures_shown(fallen, "Roof:") == [11, 10, 14, 20, 19]
+  expect fallen.contains("The reign ends in year 5 =====\nThe roof comes down")
+
+  standing = play(until_drought + "pay\nrepair 2\nnext\npay\nnext\n")
+  expect figures_shown(standing, "Roof:") == [11, 10, 14, 20, 18, 24]
+}
+
+test "a king survives next at 102 anger, and the introduction and help say why" with scenarios {
+  output = play("mint 20\nnext\npay\nproclaim y1 0.5\nnext\nhelp\n")
+  expect anger_shown(output, "Soldiers").last_items(2) == [102, 86]
+  expect output.contains("Year 3 of 15")
+  expect unwrapped(output).count("anger first fades by 15%") == 2
+  expect is_readable(output)
+}
+
+test "anger that's still 100 or more once it has faded deposes the king" with scenarios {
+  output = play("pay\nproclaim old 0.5\nnext\n", seed: 2)
+  expect anger_shown(output, "Farmers") == [0, 125, 106]
+  expect anger_shown(output, "Merchants") == [0, 125, 106]
+  expect anger_shown(output, "Soldiers") == [0, 125, 121]
+  expect output.contains("The reign ends in year 1 =====\nThe soldiers mutiny")
+}
+
+test "the farmers rise if the merchants are no angrier" with scenarios {
+  expect answers("mint 24\npay\nproclaim old 0.5\nnext\n").ends_with("""
+    Farmers      100%    106  near revolt
+    Merchants    100%    106  near revolt
+    Soldiers     100%     73  near revolt
+
+    ===== The reign ends in year 1 =====
+    The farmers come with pitchforks, and pelt you out of the realm with your own
+    pennies.
+    You found 24 grains of silver in a penny, and leave 24.0.
+    """)
+}
+
+test "the merchants send for the king's cousin if they're the angriest" with scenarios {
+  expect answers("mint 6\npay\nrepair\nproclaim old 0.5\nnext\n").ends_with("""
+    Farmers      147%    124  near revolt (prices +18)
+    Merchants    112%    155  near revolt (prices +70)
+    Soldiers     168%     67  angry (prices +35)
+
+    ===== The reign ends in year 1 =====
+    The merchants send for your cousin, whose credit is better. You are not
+    consulted.
+    You found 24 grains of silver in a penny, and leave 17.3.
+    """)
 }
