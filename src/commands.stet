@@ -1,11 +1,6 @@
 // Reads a line that the player typed.
-import ./cathedral { Part, carting_pence, stone_pence, yearly_courses }
 import ./coinage { Face, Grains, penny }
 import ./crown { Order }
-import ./epitaph { score_rule }
-import ./offerings { grudging_anger, pilgrims_pence, plate_percent }
-import ./wording { paragraph }
-import ./year { anger_rule }
 
 pub type Command = order(Order) | next | look | coins | account | follow(year: Size) | help | quit
 
@@ -17,44 +12,6 @@ pub table Mistake | advice: Str {
   pence           | "A sum is in pence and halfpence, such as 250 or 250.5d."
   face            | "A coin can be worth 0.5, 1, 1.5 or 2d, as in: proclaim old 1.5"
 }
-
-const building_rule = "You may lay {yearly_courses} courses a year. Each costs {carting_pence}d to "
-  + "the farmers for carting and {stone_pence}d to the merchants for stone, at their own prices, "
-  + "and both must be paid in full. The choir is finished at {Part.choir.courses} courses, the "
-  + "shrine at {Part.shrine.courses} and the spire at {Part.spire.courses}, which ends the work. "
-  + "If you lay none all year, one falls, but not in a drought or from a finished part."
-
-const offerings_rule = "Offerings come after taxes, from the year that a part is finished. The "
-  + "choir brings the plate: {plate_percent}% of the purse of each estate whose anger is under "
-  + "{grudging_anger} when you type next, before it fades. The shrine also brings pilgrims, with "
-  + "{pilgrims_pence}d of the poorest coins abroad, or all that's there if it's less."
-
-pub const help_text = """
-  mint GRAINS [COINS]    strike bullion into pennies of 1 to 24 grains of silver
-  remint GRAINS [COINS]  melt this year's pennies, and mint with other silver
-  melt ISSUE [COINS]     melt the treasury's coins of one issue, such as old or y3
-  melt all               melt the whole treasury down
-  pay [PENCE]            pay the soldiers' wages
-  repair [LEAKS]         have the castle's roof mended
-  build [COURSES]        lay courses of stone on the cathedral
-  recall ISSUE           swap the people's coins of an issue for this year's
-  proclaim ISSUE PENCE   declare each coin of an issue worth 0.5, 1, 1.5 or 2d
-  next                   end the year
-  look                   see how things stand
-  account                read last year's account again
-  follow ISSUE           follow one issue through every year's account
-  coins                  see what's in each issue, and what people think is
-  quit                   abdicate
-  Leave out an amount in brackets, or type all for it, to do as much as you can.
-  The year's first order to mint cuts its dies, and later ones use the same.
-  You may remint to cut them afresh, for free, until you've paid out any of this
-  year's pennies. A recall melts the coins that come in, and you keep or make up
-  the difference. You always spend your poorest coins first.
-  {paragraph(anger_rule)}
-  {paragraph(building_rule)}
-  {paragraph(offerings_rule)}
-  {paragraph(score_rule)}
-  """
 
 // Commas may stand only where the game prints its own, so that 12,5 isn't taken for 125.
 fn parse_amount(word: Str) -> Size {

@@ -1,7 +1,8 @@
 import server/scenarios
 import ./main { answers, play }
 import ./court
-import ./realm
+import ./realm { Realm }
+import ./wording
 
 test "orders are read in any case, with any spacing" {
   expect parse("mint 18") == :order(:mint(18, none))
@@ -188,7 +189,7 @@ test "all in place of grains, an issue or a coin's value changes nothing" with s
   output = play("mint all\nrecall all\nproclaim old all\nlook\n")
   mistakes: List<Mistake> = [:grains, :issue, :pence]
   advice = mistakes.map(mistake => mistake.advice).join("\n")
-  expect output.ends_with("{advice}\n{court.situation(realm.Realm.new(29))}\n")
+  expect output.ends_with("{advice}\n{court.situation(Realm.new(29))}\n")
 }
 
 test "a number alone names no issue, and nor does y0" with scenarios {
@@ -208,8 +209,4 @@ test "other fractions are mistakes, and so is any fraction of a grain or a leak"
   expect answers("pay {each("1.25", "1.05", "1.500", "2.", ".")}\n") == Mistake.pence.advice
   expect answers("mint 20.0\n") == Mistake.grains.advice
   expect answers("repair 1.0\n") == Mistake.amount.advice
-}
-
-test "? prints just what help does" with scenarios {
-  expect answers("?\n") == help_text and answers("help\n") == help_text
 }

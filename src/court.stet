@@ -9,23 +9,7 @@ import ./fortune
 import ./orders/deed { Deed }
 import ./realm { Realm }
 import ./wording { issue_name, money, paragraph, pennies, tenths, wrap }
-import ./year { anger_rule, fatal_leaks, reign_years }
-
-pub fn introduction(seed: u32) -> Text {
-  paragraphs = [
-    "THE KING'S BAD PENNY (reign {seed})",
-    "You are King Osric. Your father left you an honest penny, with 24 grains of silver in it, "
-      + "and a roof with rather a lot of sky in it. The taxes will barely pay the soldiers. But "
-      + "you own the mint, and who would miss a few grains?",
-    "Survive {reign_years} years. Leaks breed leaks, and the roof falls in at {fatal_leaks}. "
-      + "{anger_rule} History will judge the coin that you leave.",
-    "The bishop would also like a cathedral, and history will count every course of stone that "
-      + "you leave standing. He doesn't ask where the money is to come from.",
-    "You might begin with these, one to a line: melt all, mint 18, pay, repair, next.",
-  ]
-
-  paragraphs.map(text => paragraph(text)).join("\n\n") + "\n"
-}
+import ./year { reign_years }
 
 pub fn situation(realm: Realm) -> Text {
   [

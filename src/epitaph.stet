@@ -6,16 +6,10 @@ import ./realm { Realm }
 import ./wording { paragraph, tenths }
 import ./year { Ending, fatal_anger, fatal_leaks }
 
-const coin_points = 40
-const roof_points = 15
-const peace_points = 15
-const full_score = coin_points + roof_points + peace_points + Part.spire.courses
-
-pub const score_rule = "If you survive, history scores you out of {full_score}: {coin_points} for "
-  + "the coin, {roof_points} for the roof, {peace_points} for the peace and {Part.spire.courses} "
-  + "for the cathedral, at one for each standing course. No coin is judged to hold more than "
-  + "{full_weight} grains for each 1d that it passes for, so one at 0.5d counts as "
-  + "{full_weight / penny} at most."
+pub const coin_points = 40
+pub const roof_points = 15
+pub const peace_points = 15
+pub const full_score = coin_points + roof_points + peace_points + Part.spire.courses
 
 // Coins that are buried or abroad aren't in use.
 spec fn in_use(issue: Issue) -> Int {

@@ -6,6 +6,7 @@ import ./commands
 import ./court
 import ./crown
 import ./epitaph
+import ./help { help_text, introduction }
 import ./realm { Realm }
 import ./year
 
@@ -66,7 +67,7 @@ fn answer(edit realm: Realm, line: Str) -> Bool {
     :coins => Console.print(court.assay(realm))
     :account => Console.print(court.annual_account(realm))
     :follow(issue_year) => Console.print(court.history(realm, issue_year))
-    :help => Console.print(commands.help_text)
+    :help => Console.print(help_text)
     :quit => {
       Console.print("You abdicate, and take up beekeeping.")
       return false
@@ -80,7 +81,7 @@ fn main() -> u8 {
   options = cli.read<Options>("bad-penny") catch e { return cli.report(e) }
   seed = options.seed else u32(Random.below(100_000))
   var realm = Realm.new(seed)
-  Console.print(court.introduction(seed))
+  Console.print(introduction(seed))
   Console.print(court.situation(realm))
   loop {
     bytes = io.read_stdin_line(system.no_limit) else break

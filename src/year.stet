@@ -4,16 +4,11 @@ import ./coinage
 import ./estates { Estate }
 import ./market
 import ./offerings
-import ./realm { Realm, anger_fade_percent }
+import ./realm { Realm }
 
 pub const reign_years = 15
 pub const fatal_leaks = 25
 pub const fatal_anger = 100
-
-// How `pass` judges anger, as the introduction and help both tell it.
-pub const anger_rule = "When you type next, anger first fades by {anger_fade_percent}%. "
-  + "The year's own grievances are then added, and an estate that's then at {fatal_anger} or more "
-  + "deposes you."
 
 pub type Ending = roof_fell | uprising(Estate) | old_age
 
