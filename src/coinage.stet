@@ -162,7 +162,7 @@ pub fn Coinage.cut_dies(edit self, year: Size, grains: Grains) -> Size {
 // Gives other silver to an issue that has no coins, and is newer than the last account. The journal
 // forgets what the old dies struck, so that the account shows no trace of them.
 pub fn Coinage.recut_dies(edit self, id: Size, grains: Grains) {
-  require @opening.size <= id < @issues.size and @issues[id].held.sum() == 0
+  require @opening.size <= id < @issues.size and @issues[id].held == [0; 8]
   claim @issues == (old @issues).with_item_at(id, Issue { ..(old @issues)[id], grains })
 
   @issues[id].grains = grains
