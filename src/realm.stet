@@ -165,41 +165,36 @@ spec fn believed_average(issues: [Issue], beliefs: [Belief], estate: Estate) -> 
   }
 }
 
+// Whether a guess at a new penny is the average coin in the purse, as far as the estate is fooled.
+pub spec fn Realm.is_first_guess(self, estate: Estate, grains: Grains, guess: Belief) -> Bool {
+  usual = believed_average(@coinage.issues, @people[Int(estate)].beliefs, estate)
+  10 <= usual <= 240 and guess == opinion.first_impression(estate, usual, grains)
+}
+
 // Starts this year's issue, of which everyone forms a first impression, and returns its position.
 pub fn Realm.open_issue(edit self, grains: Grains) -> Size {
   proved require every issue in @coinage.issues { issue.year != @year }
   claim every estate: Estate {
     was = (old @people)[Int(estate)].beliefs
-    usual = believed_average((old @coinage).issues, was, estate)
-    10 <= usual <= 240
-      and @people[Int(estate)].beliefs == was + [opinion.first_impression(estate, usual, grains)]
+    now = @people[Int(estate)].beliefs
+    now.size == was.size + 1
+      and now == was + [now[was.size]]
+      and (old self).is_first_guess(estate, grains, now[was.size])
   }
 
   for estate in Estate.all {
-    impression = opinion.first_impression(estate, @usual_penny(estate), grains)
-    @folk(estate).beliefs.push(impression)
+    guess = @first_guess(estate, grains)
+    @folk(estate).beliefs.push(guess)
   }
 
   @coinage.cut_dies(@year, grains)
 }
 
-// Starts an issue afresh once all its coins are melted. Everyone takes it for a new penny.
-pub fn Realm.reopen_issue(edit self, id: Size, grains: Grains) {
-  claim every estate: Estate {
-    was = (old @people)[Int(estate)].beliefs
-    usual = believed_average((old @coinage).issues, was, estate)
-    10 <= usual <= 240
-      and id < was.size
-      and @people[Int(estate)].beliefs
-        == was.with_item_at(id, opinion.first_impression(estate, usual, grains))
-  }
+// What an estate takes a penny for when it comes from new dies, whether they're cut or recut.
+pub fn Realm.first_guess(self, estate: Estate, grains: Grains) -> Belief {
+  claim @is_first_guess(estate, grains, result)
 
-  for estate in Estate.all {
-    impression = opinion.first_impression(estate, @usual_penny(estate), grains)
-    @folk(estate).beliefs[id] = impression
-  }
-
-  @coinage.recut_dies(id, grains)
+  opinion.first_impression(estate, @usual_penny(estate), grains)
 }
 
 // What an estate believes is in the average coin in its purse. With an empty purse, it remembers

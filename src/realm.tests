@@ -11,11 +11,3 @@ test "a new penny is taken to be like what each estate believes is in its own pu
   // The merchants' purse is empty, so they remember the old penny as it really was.
   expect realm.people.map(folk => folk.beliefs[2]) == [200, 240, 190]
 }
-
-test "a reopened issue is taken as a new one would be" (first: Grains, second: Grains) {
-  var reopened = Realm.new(1), fresh = Realm.new(1)
-  id = reopened.open_issue(first)
-  reopened.reopen_issue(id, second)
-  _ = fresh.open_issue(second)
-  expect reopened == fresh
-}

@@ -45,9 +45,26 @@ pub fn remint(edit realm: Realm, grains: Grains, wanted: Size?) -> Deed {
   melted = realm.coinage.issues[id].at(:treasury)
   coins = wanted else most_reminted(realm, id, grains)
   realm.coinage.melt(id, melted)
-  realm.reopen_issue(id, grains)
+  judge_afresh(edit realm, id, grains)
+  realm.coinage.recut_dies(id, grains)
   realm.coinage.strike(id, coins)
   :reminted(melted, coins, grains)
+}
+
+// Everyone forgets what they thought of an issue, and takes it for a new penny.
+fn judge_afresh(edit realm: Realm, id: Size, grains: Grains) {
+  claim every estate: Estate {
+    was = (old realm).people[Int(estate)].beliefs
+    now = realm.people[Int(estate)].beliefs
+    id < was.size
+      and now.size == was.size
+      and now == was.with_item_at(id, now[id])
+      and (old realm).is_first_guess(estate, grains, now[id])
+  }
+
+  for estate in Estate.all {
+    realm.folk(estate).beliefs[id] = realm.first_guess(estate, grains)
+  }
 }
 
 // Why this year's issue, `id`, can't be reminted as ordered, or none if it can.

@@ -3,6 +3,18 @@ import ../commands
 import ../helpers { unwrapped }
 import ../main { answers, usual_year }
 
+test "an issue whose dies are recut is taken as a new one would be" (
+  first: Grains,
+  second: Grains,
+) {
+  var reminted = Realm.new(1), fresh = Realm.new(1)
+  id = reminted.open_issue(first)
+  judge_afresh(edit reminted, id, second)
+  reminted.coinage.recut_dies(id, second)
+  _ = fresh.open_issue(second)
+  expect reminted == fresh
+}
+
 test "a slip at the mint is put right, and leaves no mark on the account" with scenarios {
   output = answers("melt all\nmint 2\nmint 18\nremint 18\npay\nrepair\nnext\nremint 20\n")
   expect output.contains("""
