@@ -161,7 +161,7 @@ pub fn discover(edit realm: Realm) {
 
       held = issue.at(:purse(estate)) + issue.at(:hoard(estate))
       if held == 0 and realm.coinage.received(id, :purse(estate)) == 0 { continue }
-      edit belief = realm.people[Int(estate)].beliefs[id]
+      edit belief = realm.folk(estate).beliefs[id]
       belief = opinion.learn(belief, issue.grains, estate.shrewdness + scrutiny)
     }
   }
@@ -256,7 +256,7 @@ pub fn hoard(edit realm: Realm) {
   rates = Estate.all.map(estate => takings(realm, estate))
   for estate in Estate.all {
     going = rates[Int(estate)] else continue
-    sort_purse(edit realm.coinage, realm.people[Int(estate)].beliefs, estate, going)
+    sort_purse(edit realm.coinage, realm.folk(estate).beliefs, estate, going)
   }
 }
 

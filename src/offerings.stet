@@ -35,9 +35,7 @@ fn pass_plate(edit realm: Realm, willing: [Estate]) -> Offering {
     == value_gained((old realm).coinage.issues, realm.coinage.issues, :treasury)
 
   before = copy realm.coinage.issues
-  for estate in willing {
-    give(edit realm.coinage, realm.people[Int(estate)].beliefs, estate)
-  }
+  for estate in willing { give(edit realm.coinage, realm.folk(estate).beliefs, estate) }
 
   account.count_offering(:plate, before, realm.coinage.issues)
 }

@@ -100,6 +100,8 @@ pub fn Realm.carting_cost(self) -> Size { opinion.cost(carting_pence, @folk(:far
 // What the merchants ask for one course's stone, in halfpence.
 pub fn Realm.stone_cost(self) -> Size { opinion.cost(stone_pence, @folk(:merchants).price) }
 
+// Running code always reaches an estate this way. Claims index `people` for themselves, so that a
+// slip here couldn't change both them and the code that they check.
 pub fn Realm.folk(self, estate: Estate) -> edit Folk { @people[Int(estate)] }
 
 // Whether these are the beliefs of whoever keeps coins in a place. The king and foreigners know the
