@@ -68,6 +68,11 @@ proof fn adds_up_in_use(issues: [Issue]) {
       + issues.sum(issue => issue.at(:purse(:soldiers)) * judged_grains(issue))
 }
 
+// What it takes to be remembered as sound, dry and loved.
+const sound_standard = 210  // At least this many tenths of a grain for each 1d.
+const damp_leaks = 10       // Fewer leaks than this.
+const unloved_anger = 30    // Less anger than this, on average over the estates.
+
 table epithet(is_sound: Bool, is_dry: Bool, is_loved: Bool) -> Str {
   true  | true  | true  => "the Sterling"
   true  | true  | false => "the Stern"
@@ -88,7 +93,7 @@ fn judgment(realm: Realm) -> Text {
   name = if realm.cathedral.has(:spire) {
     "the Builder"
   } else {
-    epithet(standard(realm) >= 210, realm.leaks < 10, anger < 30)
+    epithet(standard(realm) >= sound_standard, realm.leaks < damp_leaks, anger < unloved_anger)
   }
 
   "You die in your bed, and the chroniclers call you Osric {name}. They give you "

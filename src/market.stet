@@ -1,7 +1,7 @@
 // The people's year: they trade, find out what's in their coins, pay taxes and set their prices.
 import ./coinage { Coinage, Issue, Place, Purpose, full_weight, paid_in_trade, penny }
 import ./estates { Estate }
-import ./opinion { Belief, Worth }
+import ./opinion { Belief, Worth, coronation_price }
 import ./payments
 import ./realm { Realm }
 
@@ -58,6 +58,8 @@ fn pay_from_purse(
   payments.pay(edit realm.coinage, beliefs, :purse(payer), to, due, purpose)
 }
 
+const want_anger = 25  // What a buyer feels on going without the whole of one purchase.
+
 pub fn trade(edit realm: Realm) {
   // Every coin that moves here, abroad or in taxes is chosen by its holder's own beliefs.
   claim before payments.pay(_, beliefs, from, _, _, _) { (old realm).is_believed_at(from, beliefs) }
@@ -68,7 +70,7 @@ pub fn trade(edit realm: Realm) {
     spare = realm.coinage.value_at(:purse(purchase.buyer)) * purchase.percent / 100
     unpaid =
       pay_from_purse(edit realm, purchase.buyer, :purse(purchase.seller), max(need, spare), :trade)
-    realm.provoke(purchase.buyer, :want, 25 * unpaid / need)
+    realm.provoke(purchase.buyer, :want, want_anger * unpaid / need)
   }
 }
 
@@ -167,13 +169,18 @@ pub fn discover(edit realm: Realm) {
   }
 }
 
+// A usual year's taxes, at the coronation's prices.
+const rent_pence = 700
+const duty_pence = 450
+const poll_tax_pence = 50
+
 // Custom fixes the farmers' rent and the soldiers' poll tax in pence, however little a penny comes
 // to buy. Only the merchants' duty rises with prices.
 fn tax_due(realm: Realm, estate: Estate) -> Size {
   match estate {
-    :farmers => opinion.cost(700 * realm.fortune().rent / 100, 100)
-    :merchants => opinion.cost(450, realm.folk(:merchants).price)
-    :soldiers => opinion.cost(50, 100)
+    :farmers => opinion.cost(rent_pence * realm.fortune().rent / 100, coronation_price)
+    :merchants => opinion.cost(duty_pence, realm.folk(:merchants).price)
+    :soldiers => opinion.cost(poll_tax_pence, coronation_price)
   }
 }
 
@@ -260,6 +267,9 @@ pub fn hoard(edit realm: Realm) {
   }
 }
 
+// A coin is buried if it seems worth more than this percentage of the going rate.
+const worth_burying_percent = 102
+
 // One estate's part in `hoard`.
 fn sort_purse(edit money: Coinage, beliefs: [Belief], estate: Estate, going: Worth) {
   require beliefs.size == money.issues.size
@@ -293,7 +303,7 @@ fn sort_purse(edit money: Coinage, beliefs: [Belief], estate: Estate, going: Wor
 
     issue = money.issues[id]
     worth = opinion.worth(belief, issue.face)
-    if worth * 100 > going * 102 {
+    if worth * 100 > going * worth_burying_percent {
       buried = issue.at(:purse(estate)) * estate.thrift / 100
       money.move(id, buried, :purse(estate), :hoard(estate), :saving)
     } else if worth <= going {

@@ -6,6 +6,8 @@ pub type Belief = Int where 10 <= it <= 10 * full_weight  // Tenths of a grain i
 pub type Worth = Int where 30 <= it <= 2880               // Sixtieths of a grain for each 1d.
 pub type Price = Int where 100 <= it <= 4800              // A percentage of the coronation's price.
 
+pub const coronation_price: Price = 100
+
 pub fn truth(grains: Grains) -> Belief { 10 * grains }
 
 // The silver that a coin is believed to hold for each penny of its proclaimed value. The odd unit
@@ -49,6 +51,8 @@ pub fn learn(belief: Belief, grains: Grains, percent: Size) -> Belief {
   approach(belief, truth(grains), percent)
 }
 
+const repricing_percent = 50  // How much of the gap to a fair price is closed in a year.
+
 // Sellers move their price halfway to the one that would bring in as much silver as it used to.
 // They never go below the coronation's price. If they did, a king could halve his wage bill for
 // good by crying the coin down, while his rents stayed the same.
@@ -68,7 +72,8 @@ pub fn reprice(price: Price, takings: Worth) -> Price {
   // Pennies that are believed honest never push a price above the coronation's.
   claim if takings >= 1440 { result <= max(price, 100) }
 
-  approach(price, max(100 * worth(truth(full_weight), penny) / takings, 100), 50)
+  as_before = coronation_price * worth(truth(full_weight), penny) / takings
+  approach(price, max(as_before, coronation_price), repricing_percent)
 }
 
 // What something costs now, in halfpence, if it cost `pence` at the coronation.

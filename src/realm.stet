@@ -4,7 +4,7 @@ import ./cathedral { Cathedral, carting_pence, stone_pence }
 import ./coinage { Coinage, Grains, Issue, Place, full_weight }
 import ./estates { Estate }
 import ./fortune { Fortune }
-import ./opinion { Belief, Price }
+import ./opinion { Belief, Price, coronation_price }
 
 pub table Grievance | words: Str {
   dear_prices       | "prices"
@@ -17,7 +17,7 @@ pub table Grievance | words: Str {
 // One estate's state of mind.
 pub data Folk {
   beliefs: List<Belief>,  // One for each issue, in the coinage's order.
-  price: Price = 100,
+  price: Price = coronation_price,
   anger: Size = 0,
   grievances: Map<Grievance, Int> = Map(),  // The anger that each has caused lately.
 }
@@ -86,13 +86,17 @@ pub fn Realm.new(seed: u32) -> Realm {
 
 pub fn Realm.fortune(self) -> Fortune { @fortunes[@year - 1] }
 
+// What the crown is charged at the coronation's prices.
+const wages_pence = 900   // For the soldiers' service in a usual year.
+const repair_pence = 100  // For mending one leak.
+
 // What the soldiers ask for this year's service, in halfpence.
 pub fn Realm.wages(self) -> Size {
-  opinion.cost(900 * @fortune().wages / 100, @folk(:soldiers).price)
+  opinion.cost(wages_pence * @fortune().wages / 100, @folk(:soldiers).price)
 }
 
 // What the merchants ask for the lead and slate to mend one leak, in halfpence.
-pub fn Realm.repair_cost(self) -> Size { opinion.cost(100, @folk(:merchants).price) }
+pub fn Realm.repair_cost(self) -> Size { opinion.cost(repair_pence, @folk(:merchants).price) }
 
 // What the farmers ask to cart one course of the cathedral, in halfpence.
 pub fn Realm.carting_cost(self) -> Size { opinion.cost(carting_pence, @folk(:farmers).price) }

@@ -10,6 +10,9 @@ pub const reign_years = 15
 pub const fatal_leaks = 25
 pub const fatal_anger = 100
 
+const arrears_anger = 45  // What the soldiers feel for each whole year's wages that they're owed.
+const leaks_to_breed_one = 4  // In a wet year, this many open leaks make another.
+
 pub type Ending = roof_fell | uprising(Estate) | old_age
 
 spec fn is_standing(realm: Realm) -> Bool {
@@ -89,7 +92,7 @@ pub fn pass(edit realm: Realm) -> Ending? {
 
   givers = offerings.givers(realm)  // This has to come before anger fades.
   for edit folk in realm.people { folk.cool_down() }
-  realm.provoke(:soldiers, :unpaid, 45 * realm.wages_owed / realm.wages())
+  realm.provoke(:soldiers, :unpaid, arrears_anger * realm.wages_owed / realm.wages())
 
   market.trade(edit realm)
   market.trade_abroad(edit realm)
@@ -139,7 +142,7 @@ fn close_accounts(edit realm: Realm) {
 
 // Wet timber rots, so leaks breed more leaks.
 fn new_leaks(realm: Realm) -> Size {
-  bred = if realm.fortune().is_wet { realm.leaks / 4 } else { 0 }
+  bred = if realm.fortune().is_wet { realm.leaks / leaks_to_breed_one } else { 0 }
   realm.fortune().leaks + bred
 }
 

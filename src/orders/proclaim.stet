@@ -4,6 +4,8 @@ import ../estates { Estate }
 import ../realm { Realm }
 import ./deed { Deed }
 
+const proclamation_fury = 250  // The anger of an estate that lost all its money's value this way.
+
 pub type Refusal = no_such_issue | same_face(face: Face) | already_proclaimed
 
 // Crying a coin down robs its holders at once. Crying it up is paid for later, in prices.
@@ -18,7 +20,7 @@ pub fn proclaim(edit realm: Realm, year: Size, face: Face) -> Deed {
 
   for estate in Estate.all {
     held = issue.at(:purse(estate)) + issue.at(:hoard(estate))
-    realm.resent(estate, :proclamation, held * max(issue.face - face, 0), fury: 250)
+    realm.resent(estate, :proclamation, held * max(issue.face - face, 0), proclamation_fury)
   }
 
   realm.coinage.proclaim(id, face)

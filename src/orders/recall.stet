@@ -8,6 +8,7 @@ import ./deed { Deed }
 
 const wariness = 75  // The percentage of their error about the new coin that a recall corrects.
 const bailiff_anger = 15  // For having their houses searched, besides what they lose.
+const recall_fury = 100  // The anger of an estate that believed it had lost all its money this way.
 
 pub type Refusal =
   | no_such_issue
@@ -207,7 +208,7 @@ fn Plan.collect(self, edit realm: Realm, response: Response) {
 
   estate = response.estate
   realm.folk(estate).beliefs[@new_id] = response.belief
-  realm.resent(estate, :recall, response.believed_loss, fury: 100)
+  realm.resent(estate, :recall, response.believed_loss, recall_fury)
   if not response.is_willing and response.from_purse > 0 {
     realm.provoke(estate, :recall, bailiff_anger)
   }
