@@ -111,7 +111,7 @@ pub fn draw_up(money: Coinage, year: Size) -> List<Line> {
 
   var lines = List<Line>()
   for id in 0..money.issues.size {
-    // The lemmas below each extend this by one issue.
+    // Each lemma in this loop extends this by one issue. They're in proofs/account.stet.
     invariant is_drawn_up_to(lines, money, id)
 
     line = line_for(money, year, id)

@@ -1,6 +1,6 @@
 import server/scenarios
-import ./main { answers, play }
 import ./court
+import ./main { answers, play }
 import ./realm { Realm }
 import ./wording
 

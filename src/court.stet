@@ -223,7 +223,7 @@ pub fn annual_account(realm: Realm) -> Text {
 }
 
 // One issue's line from every account so far.
-pub fn history(realm: Realm, issue_year: Size) -> Text {
+pub fn travels(realm: Realm, issue_year: Size) -> Text {
   proved require realm.accounts_add_up()
 
   if realm.issue_of(issue_year) is none { return never_struck }

@@ -66,7 +66,7 @@ fn answer(edit realm: Realm, line: Str) -> Bool {
     :look => Console.print(court.situation(realm))
     :coins => Console.print(court.assay(realm))
     :account => Console.print(court.annual_account(realm))
-    :follow(issue_year) => Console.print(court.history(realm, issue_year))
+    :follow(issue_year) => Console.print(court.travels(realm, issue_year))
     :help => Console.print(help_text)
     :quit => {
       Console.print("You abdicate, and take up beekeeping.")

@@ -249,6 +249,8 @@ type Markup = Int where 0 <= it <= 300
 type Courses = Int where 0 <= it <= 30
 type CoursesOrdered = Int where 0 <= it <= 4
 
+// The coins move as a :recall so that they aren't takings. The game counts a :trade in its journal
+// toward the year's learning and prices, while the model starts with nothing taken.
 fn scatter(edit realm: Realm, scattered: Scattered) {
   id = realm.open_issue(scattered.grains)
   realm.year += 1

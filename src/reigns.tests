@@ -138,7 +138,7 @@ fn give(edit realm: Realm, order: Order) {
   // No order rewrites the past, as the player reads it.
   expect court.annual_account(realm) == court.annual_account(before)
   for issue in before.coinage.issues {
-    expect court.history(realm, issue.year) == court.history(before, issue.year)
+    expect court.travels(realm, issue.year) == court.travels(before, issue.year)
   }
 
   // A recall gives everyone their money's proclaimed value back, to within a coin.
@@ -201,7 +201,7 @@ fn check_printed_account(opening: [Issue], ordered: [Issue], realm: Realm) {
       offered[at] += untaxed * per_coin
     }
 
-    travels = court.history(realm, issue.year).lines()
+    travels = court.travels(realm, issue.year).lines()
     expect cells(travels[travels.size - 1]) == row
   }
 

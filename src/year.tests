@@ -64,7 +64,8 @@ test "each fortune does what its omen says" {
 }
 
 // Plays a reign in which the whole treasury is recoined each year, at a standard that starts at
-// `first` and loses a grain every `years_per_grain` years.
+// `first` and loses a grain every `years_per_grain` years. The soldiers are paid first, and the
+// roof gets what's left.
 fn recoin_yearly(seed: u32, first: Int, years_per_grain: Int) -> Ending {
   var realm = Realm.new(seed)
   loop {
@@ -82,11 +83,12 @@ fn survivors(first: Int, years_per_grain: Int) -> Int {
     .count(end => end == :old_age)
 }
 
-test "plain honesty loses the roof, greed loses the people, and a careful cheat usually lasts" {
+test "an honest king who pays before he repairs seldom lasts, and a careful cheat usually does" {
   expect survivors(24, 100) <= 5
-  expect recoin_yearly(1, 1, 100) is :uprising(_)
   expect survivors(20, 2) >= 35
 }
+
+test "greed loses the people" { expect recoin_yearly(1, 1, 100) is :uprising(_) }
 
 test "a king can't double his taxes by halving everyone's money" {
   var realm = Realm.new(1)
