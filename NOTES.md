@@ -29,8 +29,8 @@
 - The farmers' and soldiers' taxes are fixed in pence, and only the merchants' rise with prices. Tax that can't be paid is forgiven, so the omen of plenty promises only that the farmers will owe more. Unpaid wages carry over.
 - People bury some of the coins that they think better than those they're paid in. They dig them up when their purse runs short, or once they seem no better.
 - Each year a price moves halfway to what the seller's takings are believed to be worth. It never falls below the coronation's.
-- Anger comes from rising prices, going without, arrears, recalls and crying a coin down. At `next` it first fades by 15%, even what that year's orders caused, and what's left is rounded down. The year's own grievances are then added, and an estate that's then at 100 or more deposes the king.
-- In a drought no leak opens and none breeds. In any other year the weather opens some, and every four open leaks breed another. The roof falls in at 25.
+- Anger comes from rising prices, going without, arrears, recalls and crying a coin down. At `next` it first fades by 15%, even what that year's orders caused, and what's left is rounded down. The year's own grievances are then added, and only after that can an estate depose the king.
+- In a drought no leak opens and none breeds. In any other year the weather opens some, and every four open leaks breed another.
 - The points for the coin, the roof and the peace are each rounded down, and each standing course earns one. The coin is judged by the treasury and the purses alone. A king who survives with the spire finished is Osric the Builder, whatever other name he has earned.
 
 ### Reminting and recalling
@@ -39,7 +39,7 @@
 
 ### The cathedral
 - Each estate's price for one course is rounded down to a halfpenny, and then multiplied. An order pays the farmers for all its courses and then the merchants, and both payments are takings.
-- A `build` is refused if it's for 0 courses, passes the year's three or the spire's 30, or can't pay both estates in full. With no amount it lays as many as one order can, and is refused if that's none. Only then can its answer say to build again, which it does just when another `build` would be obeyed.
+- A `build` is refused if it's for 0 courses, passes the year's three or the spire's 30, or can't pay both estates in full, which can happen with just the price in the treasury, since the farmers give no change. With no amount it lays as many as one order can, and is refused if that's none. Its answer says to build again just when it had no amount and another `build` would be obeyed.
 - The cathedral starts with no courses. A neglected course falls even in a reign's last year, and nothing is refunded. The fall is told once, at `next`, and isn't part of the account.
 - An offering begins in the year that its part is finished. The plate goes by each estate's anger when the king typed `next`, before it faded, and takes 2% of the purse's proclaimed value after taxes, rounded down to a halfpenny, with nothing dug up. Pilgrims bring all that's abroad if it's under 100d, and neither prices nor pirates change their sum.
 - Offerings aren't taxes or takings, and anger nobody. The pilgrims' coins count under "Came home". Under the account, each offering that has begun is given as what reached the treasury, at that year's proclaimed values, with the average silver in a coin rounded down to a tenth of a grain.
@@ -48,5 +48,4 @@
 - An issue's year is typed with no leading zero, as the account prints it. So `y03` is a mistake, as `y0` is.
 - An amount may have commas only between its thousands, as in 1,200. So `pay 12,5` is a mistake.
 - A sum in pence may end in `.0`, `.00`, `.5` or `.50`, and then in `d`. The pence may be left out only before `.5` or `.50`. Any other fraction is a mistake, even `1.500`. Grains, coins, leaks and courses are whole numbers.
-- The game's answers fit in 80 columns.
 - `quit` or the end of input ends the game at once, and nothing is saved.
