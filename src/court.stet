@@ -160,18 +160,23 @@ pub fn confirm(deed: Deed, realm: Realm) -> Text {
 
 const never_struck = "No such issue was ever struck."
 
-fn dies_are_cut(grains: Grains) -> Text {
-  "This year's dies are already cut for {grains.with_noun("grain")}."
+fn dies_are_cut(grains: Grains, can_remint: Bool) -> Text {
+  hint = if can_remint {
+    " To melt this year's pennies and start afresh, type remint in place of mint."
+  } else {
+    ""
+  }
+
+  "This year's dies are already cut for {grains.with_noun("grain")}.{hint}"
 }
 
 pub fn refuse(refusal: Refusal) -> Text {
   paragraph(match refusal {
     :melt(:no_such_issue) | :proclaim(:no_such_issue) | :recall(:no_such_issue) => never_struck
-    :mint(:dies_already_cut(grains, false)) | :remint(:same_silver(grains)) => dies_are_cut(grains)
-    :mint(:dies_already_cut(grains, true)) => "{dies_are_cut(grains)} To melt this year's pennies "
-      + "and start afresh, type remint in place of mint."
+    :mint(:dies_already_cut(grains, can_remint)) => dies_are_cut(grains, can_remint)
     :mint(:too_little_bullion(enough_for)) => "There's only bullion for {pennies(enough_for)}."
     :remint(:no_dies_to_recut) => "No dies have been cut this year, so there's nothing to remint."
+    :remint(:same_silver(grains)) => dies_are_cut(grains, can_remint: false)
     :remint(:already_spent(coins)) => "It's too late to recut the dies. You've paid out "
       + "{pennies(coins)} of this year's issue, and a coin keeps the silver that it was struck with."
     :remint(:too_little_once_melted(enough_for)) =>
